@@ -1,0 +1,21 @@
+# Notes
+
+## Open questions
+- In "the step's force, its position and the door's bracing", is "its" the step's or the mug's? The
+  game takes the stricter reading. A hop follows from the foot, the plank that's struck, the plank
+  that the mug is on and the door, and not from how far along its plank the mug has got.
+- Does a step that claims no beat still jolt the door? Here it does, since "each strike jolts".
+
+## Rules that must always hold
+1. One key press claims at most one beat, and a press that's in time for a free beat of its foot
+   always claims one.
+2. A beat is claimed only once, and keeps the grade that it got.
+3. On a given door, the same step always makes a mug hop the same way, however well it was timed and
+   whatever came before.
+4. A mug moves only when its plank, or one braced to it, is struck. It falls only by walking off the
+   door, and then it stays down.
+5. My score is my timing score times the mugs still standing. I get no points that my beats didn't
+   earn, and spilling a mug never helps me.
+6. When the tune ends, there's always a looser door to try.
+7. The game is fair: each of the six named doors can be danced without a miss or a spill, and
+   neither standing still nor mashing the keys pays.
