@@ -1,0 +1,12 @@
+test "bars are read slot by slot, after the lead-in" {
+  tune = Tune.from_bars("Sample", 100ms, "H.T. .TH.")
+  expect tune.beats.map(beat => (beat.at.ms(), beat.foot))
+    == [(3000, :heel), (3200, :toe), (3500, :toe), (3600, :heel)]
+  expect tune.bar_length == 400ms and tune.length == 3800ms
+}
+
+test "every tune is a whole number of bars, and lasts about half a minute" {
+  tune = tunes[each(0..tunes.size)]
+  expect (tune.length - lead_in).ms() % tune.bar_length.ms() == 0
+  expect 25s <= tune.length <= 45s
+}
