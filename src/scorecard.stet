@@ -1,0 +1,100 @@
+// Judges the dancer's timing: which beat a key press claims, and what that earns.
+import ./door { Foot }
+import ./tune { Beat }
+
+// A press can claim a beat that's at most this far away, early or late.
+pub const window = 150ms
+
+const stray_cost = 20
+
+pub table Grade | points: Int {
+  perfect       | 100
+  good          | 60
+  ragged        | 30
+}
+
+fn grade_for(error: Duration) -> Grade {
+  if error <= 50ms { :perfect } else if error <= 100ms { :good } else { :ragged }
+}
+
+// A beat, and the grade that it got if it has been claimed.
+pub data Entry { beat: Beat, grade: Grade? = none }
+
+fn Entry.distance_from(self, now: Duration) -> Duration { max(now - @beat.at, @beat.at - now) }
+
+fn Entry.is_open_to(self, foot: Foot, now: Duration) -> Bool {
+  claim result
+    == (@grade is none and @beat.foot == foot and @beat.at - 150ms <= now <= @beat.at + 150ms)
+
+  @grade is none and @beat.foot == foot and @distance_from(now) <= window
+}
+
+pub fn Entry.is_missed(self, now: Duration) -> Bool { @grade is none and now > @beat.at + window }
+
+// What a press came to. A stray is one that claimed no beat.
+pub type Verdict = claimed(index: Size, grade: Grade) | stray
+
+pub type Scorecard {
+  pub readonly entries: List<Entry>,
+  pub readonly strays: Size = 0,
+  pub readonly timing_score: Int = 0,
+}
+  // **No free points.** The score is what the claimed beats earned, less the cost of any strays.
+  claim 0 <= @timing_score <= earned(@entries)
+  claim @timing_score >= earned(@entries) - stray_cost * @strays
+
+spec fn earned(entries: [Entry]) -> Int {
+  entries.sum(entry => if entry.grade is some(grade) { grade.points } else { 0 })
+}
+
+pub fn Scorecard.new(beats: [Beat]) -> Scorecard {
+  claim result.timing_score == 0 and result.entries.all(entry => entry.grade is none)
+
+  Scorecard { entries: beats.map(beat => Entry { beat }) }
+}
+
+// Claims the nearest free beat for this foot, if one is within the window.
+pub fn Scorecard.press(edit self, foot: Foot, now: Duration) -> Verdict {
+  // **One beat for each press.** The beat that the verdict names is the only one that changes.
+  claim @entries.size == old @entries.size
+  claim every i in 0..@entries.size {
+    if result is :claimed(index, grade) and i == index {
+      @entries[i] == Entry { beat: (old @entries)[i].beat, grade }
+    } else {
+      @entries[i] == (old @entries)[i]
+    }
+  }
+
+  // **One press for each beat.** A beat that has been claimed is never touched again.
+  claim every i in 0..@entries.size {
+    if (old @entries)[i].grade is not none { @entries[i] == (old @entries)[i] }
+  }
+
+  // A press claims a beat exactly when one is open to it.
+  claim match result {
+    :claimed(index, _) => index < @entries.size and (old @entries)[index].is_open_to(foot, now)
+    :stray => every entry in old @entries { not entry.is_open_to(foot, now) }
+  }
+
+  claim @strays == old @strays + if result is :stray { 1 } else { 0 }
+
+  index = @nearest_open_beat(foot, now) else {
+    @strays += 1
+    @timing_score = max(@timing_score - stray_cost, 0)
+    return :stray
+  }
+
+  grade = grade_for(@entries[index].distance_from(now))
+  @entries[index].grade = grade
+  @timing_score += grade.points
+  :claimed(index, grade)
+}
+
+// Of two beats that are equally near, this picks the first, whose window closes sooner.
+fn Scorecard.nearest_open_beat(self, foot: Foot, now: Duration) -> Size? {
+  index = try @entries.find_min_by(entry => {
+    (not entry.is_open_to(foot, now), entry.distance_from(now))
+  })
+
+  if @entries[index].is_open_to(foot, now) { index } else { none }
+}
