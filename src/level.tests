@@ -1,0 +1,90 @@
+// Robot dancers check that the doors are fair.
+import ./dance { Dance }
+import ./door { Foot, plank_count }
+import ./mugs { Mugs, door_length }
+import ./tune { Beat }
+
+fn start(number: Int) -> Dance {
+  level = Level { number }
+  Dance.new(level.door(), level.tune())
+}
+
+// This grows steeply as any mug nears either end.
+fn danger(mugs: Mugs) -> Int {
+  mugs.by_plank.sum(mug => match mug {
+    :standing(inset) => max(400 - min(inset, door_length - inset), 0).pow(3)
+    :spilled(_) => 1_000_000_000
+  })
+}
+
+fn within_reach(plank: Plank) -> List<Plank> {
+  [plank - 1, plank, plank + 1].filter_map(near => Plank.of(near))
+}
+
+// The least danger that can be left after these beats, if the first lands on `plank`.
+fn best_outlook(door: Door, mugs: Mugs, plank: Plank, beats: [Beat]) -> Int {
+  var after = mugs
+  after.jolt(door, Step { foot: beats[0].foot, plank })
+  if beats.size == 1 { return danger(after) }
+  outlooks = within_reach(plank).map(next => best_outlook(door, after, next, beats[1..]))
+  outlooks.min() else panic("a plank is within reach of itself")
+}
+
+fn move_to(edit dance: Dance, plank: Plank) {
+  while dance.plank != plank {
+    dance.shift(if plank < dance.plank { :up } else { :down })
+  }
+}
+
+fn hit(edit dance: Dance, beat: Beat) {
+  dance.advance(beat.at - dance.now)
+  dance.strike(beat.foot)
+}
+
+test "each named door can be danced cleanly, shifting at most one plank between beats" {
+  var dance = start(each(1..=6))
+  beats = dance.tune.beats
+  for index, beat in beats {
+    upcoming = beats[index..].first_items(4)
+    plank = within_reach(dance.plank)
+      .min_by(near => { best_outlook(dance.door, dance.mugs, near, upcoming) })
+
+    move_to(edit dance, plank else panic("a plank is within reach of itself"))
+    hit(edit dance, beat)
+  }
+
+  expect dance.score() == 100 * beats.size * 6
+}
+
+test "standing on one plank spills a mug, and at least two from the third door on" {
+  number = each(1..=6)
+  var dance = start(number)
+  move_to(edit dance, each(0..plank_count))
+  for beat in copy dance.tune.beats { hit(edit dance, beat) }
+  expect dance.mugs.standing_count() <= if number < 3 { 5 } else { 4 }
+}
+
+test "mashing both keys earns less than a tenth of the timing score" {
+  var dance = start(each(1..=6))
+  period = each(60ms, 130ms)
+  while not dance.is_over() {
+    for foot in Foot.all { dance.strike(foot) }
+    dance.advance(period)
+  }
+
+  expect dance.card.timing_score < 10 * dance.tune.beats.size
+}
+
+test "every mug can be rocked back, and no two planks are braced twice" {
+  braces = bracings[each(0..bracings.size)].braces
+  for a in 0..plank_count {
+    expect braces.any(brace => brace.kind is :rocker and (brace.upper == a or brace.lower == a))
+    for b in 0..a { expect braces.count(brace => brace.joins(a, b)) <= 1 }
+  }
+}
+
+test "after the sixth door, the tunes come round again" {
+  seventh = Level { number: 6 }.next()
+  expect seventh.name() == "The Great Barn Door" and seventh.tune().title == "Gleaner's Walk"
+  expect seventh.door().looseness == 10
+}
