@@ -75,6 +75,12 @@ pub fn Dance.strike(edit self, foot: Foot) {
   @mugs.jolt(@door, step)
 }
 
+// The latest strike, if it was less than `time` ago.
+pub fn Dance.strike_within(self, time: Duration) -> Strike? {
+  strike = try @last_strike
+  if @now - strike.at < time { strike } else { none }
+}
+
 pub fn Dance.score(self) -> Int {
   claim result == @card.timing_score * @mugs.by_plank.count(mug => mug is not :spilled(_))
 

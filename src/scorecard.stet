@@ -5,7 +5,7 @@ import ./tune { Beat }
 // A press can claim a beat that's at most this far away, early or late.
 pub const window = 150ms
 
-const stray_cost = 20
+pub const stray_cost = 20
 
 pub table Grade | points: Int {
   perfect       | 100

@@ -57,3 +57,33 @@ test "when the tune is over, Enter brings the next door" {
   game.play("\r")
   expect game.screen().contains("Door 2: The Stable Door")
 }
+
+test "beats scroll to the mark, and reach it when they're due" {
+  var game = Game()
+  game.play(" ", 2600ms)
+  expect game.screen().lines()[4].contains("┃   ┃      [D]")
+  game.play("", 400ms)
+  expect game.screen().lines()[4].contains("┃[D]┃")
+  game.play("", 600ms)
+  expect game.screen().lines()[3].contains("┃(F)┃")
+}
+
+test "each step gets a comment" {
+  (time, comment) = each(
+    (2880ms, "Ragged, early"),
+    (3s, "Perfect!"),
+    (3080ms, "Good, a touch late"),
+    (3200ms, "Stray step, -20"),
+  )
+
+  var game = Game()
+  game.play(" ", time)
+  game.play("d")
+  expect game.screen().lines()[6].trim() == comment
+}
+
+test "a beat that slips by is marked as missed" {
+  var game = Game()
+  game.play(" ", 3200ms)
+  expect game.screen().lines()[4].contains("x  ┃") and game.screen().contains("Missed")
+}
