@@ -2,6 +2,7 @@
 import extra/term_ui as ui
 import extra/tui { Frame, Key, Style }
 import ./app { App, Command, Phase }
+import ./door_view
 import ./lane_view
 
 const frame_period = 20ms
@@ -43,6 +44,7 @@ const stage_rows = 24
 fn draw_stage(edit frame: Frame, app: App) {
   draw_header(edit frame, app)
   lane_view.draw(edit frame, app.dance)
+  door_view.draw(edit frame, app.dance)
   frame.put(1, stage_rows - 1, key_help(app.phase), Style { dim: true })
 }
 

@@ -87,3 +87,29 @@ test "a beat that slips by is marked as missed" {
   game.play(" ", 3200ms)
   expect game.screen().lines()[4].contains("x  ┃") and game.screen().contains("Missed")
 }
+
+// The column at which the mug on this plank is drawn, if it's standing.
+fn Game.mug_column(edit self, plank: Int) -> Int? {
+  (before, after) = @screen().lines()[9 + 2 * plank].cut_text("███D")
+  if after is none { none } else { before.char_count() }
+}
+
+test "a heel walks the mug underfoot toward its edge, and its neighbors away from theirs" {
+  var game = Game()
+  expect List.filled_by(6, plank => game.mug_column(plank)) == [18, 58, 18, 58, 18, 58]
+  game.play(" d")
+  expect List.filled_by(6, plank => game.mug_column(plank)) == [18, 57, 16, 57, 18, 58]
+}
+
+test "a spilled mug leaves a puddle at the end where it fell" {
+  var game = Game()
+  game.play(" ddddddd")
+  expect game.mug_column(2) is none and game.screen().lines()[13].starts_with(" ~≈≈")
+  expect game.screen().contains("× 5 mugs")
+}
+
+test "the dancer is drawn on the plank that the next step will strike" {
+  var game = Game()
+  game.play("kk")
+  expect game.screen().lines()[8].contains("<O>")
+}

@@ -1,0 +1,126 @@
+// Draws the door from above, with its braces, the dancer and the mugs.
+import extra/tui { Color, Frame, Style }
+import ./dance { Dance }
+import ./door { Brace, BraceKind, Plank, plank_count }
+import ./mugs { End, Inset, door_length }
+
+// Each plank takes two rows.
+const first_row = 8
+const end_row = first_row + 2 * plank_count
+const first_column = 8
+const door_columns = 64
+const end_column = first_column + door_columns
+const middle_column = first_column + door_columns / 2
+
+const rattle_time = 140ms
+
+const dark_wood = Color.numbered(52)
+const iron = Color.numbered(244)
+const foam = Color.numbered(231)
+const ale = Color.numbered(220)
+const safe = Color.numbered(120)
+const alarm = Color.numbered(210)
+
+pub fn draw(edit frame: Frame, dance: Dance) {
+  draw_planks(edit frame, dance)
+  for index, brace in dance.door.braces { draw_brace(edit frame, dance, index, brace) }
+  for offset, line in pose(dance) {
+    paint(edit frame, dance, middle_column - 2, row_of(dance.plank) + offset, line, foam)
+  }
+
+  for plank in 0..plank_count {
+    match dance.mugs.by_plank[plank] {
+      :standing(inset) => draw_mug(edit frame, dance, plank, inset)
+      :spilled(end) => draw_puddle(edit frame, plank, end)
+    }
+  }
+}
+
+fn row_of(plank: Plank) -> Int { first_row + 2 * plank }
+
+// The mugs start at alternate ends.
+fn starts_on_left(plank: Plank) -> Bool { plank % 2 == 0 }
+
+fn is_rattling(dance: Dance, plank: Plank) -> Bool {
+  dance.strike_within(rattle_time) is some(strike) and dance.door.hop(strike.step, plank) != 0
+}
+
+fn wood_color(dance: Dance, plank: Plank) -> Color {
+  if is_rattling(dance, plank) { return :rgb(150, 100, 48) }
+  if plank == dance.plank { return :rgb(122, 80, 38) }
+  if plank % 2 == 0 { :rgb(92, 58, 28) } else { :rgb(80, 50, 24) }
+}
+
+// Writes on a plank or on the floor beside it, and leaves the wood showing through spaces.
+fn paint(edit frame: Frame, dance: Dance, column: Int, row: Int, text: Str, color: Color) {
+  wood = wood_color(dance, (row - first_row) / 2)
+  for offset, char in text.char_list() {
+    if char == ' ' { continue }
+    background = if first_column <= column + offset < end_column { wood } else { :usual }
+    frame.put(column + offset, row, "{char}", Style { color, background, bold: true })
+  }
+}
+
+fn draw_planks(edit frame: Frame, dance: Dance) {
+  grain = "   ~-        -~~      ·        ~          --~     ·      ~~    -   "
+  for plank in 0..plank_count {
+    style = Style { color: :rgb(48, 28, 12), background: wood_color(dance, plank) }
+    marks = (grain + grain).char_list()[11 * plank..][..door_columns].map(char => "{char}")
+    frame.put(first_column, row_of(plank), marks.join(""), style)
+    frame.put(first_column, row_of(plank) + 1, "▁".repeat(door_columns), style)
+  }
+
+  for hinge_column in [first_column + 6, end_column - 12] {
+    frame.put(hinge_column, first_row - 1, "▗▄▄▄▄▖", Style { color: iron })
+  }
+
+  frame.put(first_column, end_row, "▀".repeat(door_columns), Style { color: dark_wood })
+}
+
+// The bolt at each end of a brace, the bar between them, and its color when it's under the dancer.
+table look_of(kind: BraceKind) -> (Str, Str, Color) {
+  :rocker => ("o", "│", safe)
+  :batten => ("#", "║", alarm)
+}
+
+// The braces are spread out to either side of the dancer.
+fn draw_brace(edit frame: Frame, dance: Dance, index: Int, brace: Brace) {
+  left_count = (dance.door.braces.size + 1) / 2
+  column = middle_column + 3 * (index - left_count) + if index < left_count { -2 } else { 5 }
+  (bolt, bar, lit) = look_of(brace.kind)
+  color = if dance.plank == brace.upper or dance.plank == brace.lower { lit } else { iron }
+  (top, bottom) = (row_of(brace.upper), row_of(brace.lower))
+  for row in top..=bottom {
+    paint(
+      edit frame,
+      dance,
+      column,
+      row,
+      if row == top or row == bottom { bolt } else { bar },
+      color,
+    )
+  }
+}
+
+fn pose(dance: Dance) -> [Str; 2] {
+  match dance.strike_within(rattle_time)?.step.foot {
+    some(:heel) => [` \O/ `, `*▟ ▙*`]
+    some(:toe) => [` /O/ `, ` ▟ \.`]
+    none => [` <O> `, ` ▟ ▙ `]
+  }
+}
+
+fn draw_mug(edit frame: Frame, dance: Dance, plank: Plank, inset: Inset) {
+  // A mug on the very edge hangs half over it.
+  from_end = inset * door_columns / door_length
+  center = if starts_on_left(plank) { first_column + from_end } else { end_column - from_end }
+  (column, row) = (center - 2, row_of(plank))
+  paint(edit frame, dance, column, row, if is_rattling(dance, plank) { "°o°" } else { "▄▄▄" }, foam)
+  paint(edit frame, dance, column, row + 1, "███D", ale)
+}
+
+fn draw_puddle(edit frame: Frame, plank: Plank, end: End) {
+  is_on_left = starts_on_left(plank) == (end is :own_end)
+  (column, puddle) = if is_on_left { (1, "~≈≈▄▄▖") } else { (end_column + 1, "▗▄▄≈≈~") }
+  frame.put(column, row_of(plank) + 1, puddle, Style { color: ale, dim: true })
+}
