@@ -1,7 +1,7 @@
 // Draws the door from above, with its braces, the dancer and the mugs.
 import extra/tui { Color, Frame, Style }
 import ./dance { Dance }
-import ./door { Brace, BraceKind, Plank, plank_count }
+import ./door { Brace, BraceKind, Plank, Step, plank_count }
 import ./mugs { End, Inset, door_length }
 
 // Each plank takes two rows.
@@ -14,6 +14,7 @@ const middle_column = first_column + door_columns / 2
 
 const rattle_time = 140ms
 
+const plain_wood = Color.rgb(92, 58, 28)
 const dark_wood = Color.numbered(52)
 const iron = Color.numbered(244)
 const foam = Color.numbered(231)
@@ -34,6 +35,8 @@ pub fn draw(edit frame: Frame, dance: Dance) {
       :spilled(end) => draw_puddle(edit frame, plank, end)
     }
   }
+
+  draw_legend(edit frame)
 }
 
 fn row_of(plank: Plank) -> Int { first_row + 2 * plank }
@@ -48,7 +51,7 @@ fn is_rattling(dance: Dance, plank: Plank) -> Bool {
 fn wood_color(dance: Dance, plank: Plank) -> Color {
   if is_rattling(dance, plank) { return :rgb(150, 100, 48) }
   if plank == dance.plank { return :rgb(122, 80, 38) }
-  if plank % 2 == 0 { :rgb(92, 58, 28) } else { :rgb(80, 50, 24) }
+  if plank % 2 == 0 { plain_wood } else { :rgb(80, 50, 24) }
 }
 
 // Writes on a plank or on the floor beside it, and leaves the wood showing through spaces.
@@ -117,6 +120,45 @@ fn draw_mug(edit frame: Frame, dance: Dance, plank: Plank, inset: Inset) {
   (column, row) = (center - 2, row_of(plank))
   paint(edit frame, dance, column, row, if is_rattling(dance, plank) { "°o°" } else { "▄▄▄" }, foam)
   paint(edit frame, dance, column, row + 1, "███D", ale)
+  draw_forecast(edit frame, dance, plank, inset, column)
+}
+
+// Shows which way the next step would send the mug that's drawn at `column`. The arrows are red if
+// that's toward the nearer edge, and a ! warns that a heel would spill it.
+fn draw_forecast(edit frame: Frame, dance: Dance, plank: Plank, inset: Inset, column: Int) {
+  hop = dance.door.hop(Step { foot: :heel, plank: dance.plank }, plank)
+  if hop == 0 or dance.is_over() { return }
+  color = if (hop > 0) == (inset < door_length / 2) { alarm } else { safe }
+  count = if plank == dance.plank { 2 } else { 1 }
+  row = row_of(plank)
+  if (hop > 0) == starts_on_left(plank) {
+    paint(edit frame, dance, column - 1 - count, row + 1, "◀".repeat(count), color)
+  } else {
+    paint(edit frame, dance, column + 5, row + 1, "▶".repeat(count), color)
+  }
+
+  if dance.mugs.by_plank[plank].after_hop(hop) is :spilled(_) {
+    frame.put(column, row, " ! ", Style { color: foam, background: :red, bold: true })
+  }
+}
+
+fn draw_legend(edit frame: Frame) {
+  for offset, kind in [BraceKind.rocker, :batten] {
+    (bolt, _, color) = look_of(kind)
+    row = end_row + 1 + offset
+    frame.put(first_column, row, " {bolt}─{bolt} ", Style {
+      color,
+      background: plain_wood,
+      bold: true,
+    })
+
+    frame.put(first_column + 6, row, explanation_of(kind), Style { dim: true })
+  }
+}
+
+table explanation_of(kind: BraceKind) -> Str {
+  :rocker => "A rocker draws the other plank's mug back from its edge."
+  :batten => "A batten drives the other plank's mug out, along with yours."
 }
 
 fn draw_puddle(edit frame: Frame, plank: Plank, end: End) {

@@ -113,3 +113,20 @@ test "the dancer is drawn on the plank that the next step will strike" {
   game.play("kk")
   expect game.screen().lines()[8].contains("<O>")
 }
+
+test "arrows show where the next step would send each mug that it jolts" {
+  var game = Game()
+  lines = game.screen().lines().map(line => line.replace("▁", ""))
+  expect lines[11].contains("◀███D") and lines[13].contains("◀◀███D")
+  expect not lines[9].contains("◀") and not lines[9].contains("▶")
+  game.play("j")
+  expect game.screen().lines()[15].contains("███D▁▶▶")
+}
+
+test "a mug gets a warning when one more heel would spill it" {
+  var game = Game()
+  game.play(" ddddd")
+  expect not game.screen().lines()[12].contains("!")
+  game.play("d")
+  expect game.screen().lines()[12].contains("!")
+}
