@@ -15,7 +15,7 @@ const middle_column = first_column + door_columns / 2
 const rattle_time = 140ms
 
 const plain_wood = Color.rgb(92, 58, 28)
-const dark_wood = Color.numbered(52)
+const dark_wood = Color.rgb(48, 28, 12)
 const iron = Color.numbered(244)
 const foam = Color.numbered(231)
 const ale = Color.numbered(220)
@@ -67,7 +67,7 @@ fn paint(edit frame: Frame, dance: Dance, column: Int, row: Int, text: Str, colo
 fn draw_planks(edit frame: Frame, dance: Dance) {
   grain = "   ~-        -~~      ·        ~          --~     ·      ~~    -   "
   for plank in 0..plank_count {
-    style = Style { color: :rgb(48, 28, 12), background: wood_color(dance, plank) }
+    style = Style { color: dark_wood, background: wood_color(dance, plank) }
     marks = (grain + grain).char_list()[11 * plank..][..door_columns].map(char => "{char}")
     frame.put(first_column, row_of(plank), marks.join(""), style)
     frame.put(first_column, row_of(plank) + 1, "▁".repeat(door_columns), style)
@@ -119,7 +119,7 @@ fn draw_mug(edit frame: Frame, dance: Dance, plank: Plank, inset: Inset) {
   center = if starts_on_left(plank) { first_column + from_end } else { end_column - from_end }
   (column, row) = (center - 2, row_of(plank))
   paint(edit frame, dance, column, row, if is_rattling(dance, plank) { "°o°" } else { "▄▄▄" }, foam)
-  paint(edit frame, dance, column, row + 1, "███D", ale)
+  paint(edit frame, dance, column, row + 1, "███⊃", ale)
   draw_forecast(edit frame, dance, plank, inset, column)
 }
 

@@ -7,7 +7,7 @@ import ./scorecard { Entry, stray_cost }
 // The lane has a rail, the toe's row, the heel's row, another rail and a line of comment.
 const top_row = 2
 const bottom_row = 5
-pub const comment_row = 6
+const comment_row = 6
 
 const first_column = 8
 const end_column = 79
@@ -75,11 +75,9 @@ fn draw_rails(edit frame: Frame, dance: Dance) {
 fn draw_beat(edit frame: Frame, entry: Entry, now: Duration) {
   column = column_for(entry.beat.at, now) else return
   foot = entry.beat.foot
-  if entry.grade is not none {
-    frame.put(column, row_for(foot), "*", Style { color: color_for(foot) })
-  } else if entry.is_missed(now) {
+  if entry.is_missed(now) {
     frame.put(column, row_for(foot), "x", Style { color: :red })
-  } else {
+  } else if entry.grade is none {
     style = Style { color: :numbered(16), background: color_for(foot), bold: true }
     frame.put(column - 1, row_for(foot), token_for(foot), style)
   }

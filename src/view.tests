@@ -66,6 +66,8 @@ test "beats scroll to the mark, and reach it when they're due" {
   expect game.screen().lines()[4].contains("┃[D]┃")
   game.play("", 600ms)
   expect game.screen().lines()[3].contains("┃(F)┃")
+  game.play("f")
+  expect game.screen().lines()[3].contains("┃   ┃")
 }
 
 test "each step gets a comment" {
@@ -90,7 +92,7 @@ test "a beat that slips by is marked as missed" {
 
 // The column at which the mug on this plank is drawn, if it's standing.
 fn Game.mug_column(edit self, plank: Int) -> Int? {
-  (before, after) = @screen().lines()[9 + 2 * plank].cut_text("███D")
+  (before, after) = @screen().lines()[9 + 2 * plank].cut_text("███⊃")
   if after is none { none } else { before.char_count() }
 }
 
@@ -117,10 +119,10 @@ test "the dancer is drawn on the plank that the next step will strike" {
 test "arrows show where the next step would send each mug that it jolts" {
   var game = Game()
   lines = game.screen().lines().map(line => line.replace("▁", ""))
-  expect lines[11].contains("◀███D") and lines[13].contains("◀◀███D")
+  expect lines[11].contains("◀███⊃") and lines[13].contains("◀◀███⊃")
   expect not lines[9].contains("◀") and not lines[9].contains("▶")
   game.play("j")
-  expect game.screen().lines()[15].contains("███D▁▶▶")
+  expect game.screen().lines()[15].contains("███⊃▁▶▶")
 }
 
 test "a mug gets a warning when one more heel would spill it" {
