@@ -1,9 +1,11 @@
 // What the screen shows, and what each key does.
 import extra/term_ui as ui
-import extra/tui { Frame, Key, Style }
+import extra/tui { Color, Frame, Key, Style }
 import ./app { App, Command, Phase }
+import ./dance { Dance }
 import ./door_view
 import ./lane_view
+import ./notice_view
 
 const frame_period = 20ms
 
@@ -43,14 +45,31 @@ const stage_rows = 24
 
 fn draw_stage(edit frame: Frame, app: App) {
   draw_header(edit frame, app)
-  lane_view.draw(edit frame, app.dance)
+  draw_bunting(edit frame, app.dance)
+  match app.phase {
+    :ready => notice_view.draw_welcome(edit frame, app.level)
+    :dancing => lane_view.draw(edit frame, app.dance)
+    :finished => notice_view.draw_result(edit frame, app.level, app.dance)
+  }
+
   door_view.draw(edit frame, app.dance)
   frame.put(1, stage_rows - 1, key_help(app.phase), Style { dim: true })
 }
 
 fn draw_header(edit frame: Frame, app: App) {
   frame.put(1, 0, "Door {app.level.number}: {app.level.name()}", Style { bold: true })
-  mugs = app.dance.mugs.standing_count().with_noun("mug", "mugs")
-  tally = "timing {app.dance.card.timing_score.with_commas()} × {mugs}"
+  tally = notice_view.tally(app.dance)
   frame.put(stage_columns - 1 - tally.char_count(), 0, tally, Style { bold: true })
+}
+
+// The flags lose their color from left to right as the tune goes by.
+fn draw_bunting(edit frame: Frame, dance: Dance) {
+  colors = [Color.red, :yellow, :green, :cyan]
+  flag_count = 26
+  for flag in 0..flag_count {
+    is_past = dance.now * flag_count >= dance.tune.length * (flag + 1)
+    style = if is_past { Style { dim: true } } else { Style { color: colors[flag % colors.size] } }
+    frame.put(1 + 3 * flag, 1, "¯ ¯", Style { dim: true })
+    frame.put(2 + 3 * flag, 1, if is_past { "▽" } else { "▼" }, style)
+  }
 }

@@ -132,3 +132,25 @@ test "a mug gets a warning when one more heel would spill it" {
   game.play("d")
   expect game.screen().lines()[12].contains("!")
 }
+
+test "the game opens with the tune's name and how to play" {
+  var game = Game()
+  expect game.screen().contains("Gleaner's Walk") and game.screen().contains("D for a heel")
+}
+
+test "the bunting shows how much of the tune has gone" {
+  var game = Game()
+  game.play(" ", game.app.dance.tune.length / 2)
+  expect game.screen().lines()[1].count("▽") == 13 and game.screen().lines()[1].count("▼") == 13
+}
+
+test "the result shows the timing score, multiplied by the mugs, and offers a looser door" {
+  var game = Game()
+  game.play(" ddddddd", 3s)
+  game.play("d", 680ms)
+  game.play("f", 1m)
+  screen = game.screen()
+  expect screen.contains("timing 160 × 5 mugs = 800")
+  expect screen.contains("1 perfect, 1 good, 0 ragged, 56 missed, 7 stray")
+  expect screen.contains("Door 2 is looser")
+}
