@@ -4,9 +4,9 @@ import ./dance { Dance, Direction }
 import ./door { Foot }
 import ./level { Level }
 
-pub type Phase = ready | dancing | finished
+pub type Phase = ready | dancing | paused | finished
 
-pub type Command = shift(Direction) | strike(Foot) | start | retry | next_door
+pub type Command = shift(Direction) | strike(Foot) | start_or_pause | retry | next_door
 
 pub type App {
   pub readonly level: Level,
@@ -36,8 +36,9 @@ pub fn App.apply(edit self, command: Command, clock: Duration) {
   match (command, @phase) {
     (:shift(direction), :ready | :dancing) => @dance.shift(direction)
     (:strike(foot), :dancing) => @dance.strike(foot)
-    (:start, :ready) => @phase = :dancing
-    (:retry, :finished) => self = App.new(@level)
+    (:start_or_pause, :ready | :paused) => @phase = :dancing
+    (:start_or_pause, :dancing) => @phase = :paused
+    (:retry, :paused | :finished) => self = App.new(@level)
     (:next_door, :finished) => self = App.new(@level.next())
     else => {}
   }

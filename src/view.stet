@@ -28,7 +28,7 @@ table command_for(key: Key) -> Command? {
   :char('f' | 'F')          => :strike(:toe)
   :up or :char('k' | 'K')   => :shift(:up)
   :down or :char('j' | 'J') => :shift(:down)
-  :char(' ')                => :start
+  :char(' ')                => :start_or_pause
   :char('r' | 'R')          => :retry
   :enter                    => :next_door
   else                      => none
@@ -36,7 +36,8 @@ table command_for(key: Key) -> Command? {
 
 table key_help(phase: Phase) -> Str {
   :ready    => "Space start   ↑↓ or K J shift plank   Q quit"
-  :dancing  => "D heel   F toe   ↑↓ or K J shift plank   Q quit"
+  :dancing  => "D heel   F toe   ↑↓ or K J shift plank   Space pause   Q quit"
+  :paused   => "Space carry on   R start this door again   Q quit"
   :finished => "Enter looser door   R this door again   Q quit"
 }
 
@@ -49,6 +50,10 @@ fn draw_stage(edit frame: Frame, app: App) {
   match app.phase {
     :ready => notice_view.draw_welcome(edit frame, app.level)
     :dancing => lane_view.draw(edit frame, app.dance)
+    :paused => {
+      lane_view.draw(edit frame, app.dance)
+      notice_view.put_centered(edit frame, 2, " Paused ", Style { bold: true, reverse: true })
+    }
     :finished => notice_view.draw_result(edit frame, app.level, app.dance)
   }
 

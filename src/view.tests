@@ -154,3 +154,10 @@ test "the result shows the timing score, multiplied by the mugs, and offers a lo
   expect screen.contains("1 perfect, 1 good, 0 ragged, 56 missed, 7 stray")
   expect screen.contains("Door 2 is looser")
 }
+
+test "Space pauses, with the beats left in sight" {
+  var game = Game()
+  game.play(" ", 3s)
+  game.play(" ", 1m)
+  expect game.screen().contains("Paused") and game.screen().contains("┃[D]┃")
+}
