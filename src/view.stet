@@ -8,6 +8,8 @@ import ./lane_view
 import ./notice_view
 
 const frame_period = 20ms
+const stage_columns = 80
+const stage_rows = 24
 
 // This runs again after every key or timer, so the state changes only inside a handler.
 pub fn show(edit app: App) {
@@ -18,8 +20,21 @@ pub fn show(edit app: App) {
     true
   })
 
-  if app.phase is :dancing and ui.every("frame", frame_period) { app.tick(ui.elapsed()) }
-  ui.canvas((edit frame) => draw_stage(edit frame, app))
+  ui.with_size((columns, rows) => {
+    has_room = columns >= stage_columns and rows >= stage_rows
+    if app.phase is :dancing and ui.every("frame", frame_period) {
+      // A dance that can't be seen is paused.
+      if has_room { app.tick(ui.elapsed()) } else { app.apply(:start_or_pause, ui.elapsed()) }
+    }
+
+    if has_room {
+      ui.canvas((edit frame) => draw_centered(edit frame, app))
+    } else {
+      ui.text(
+        "The dance needs {stage_columns} columns and {stage_rows} rows. Enlarge the window, or press Q to quit."
+      )
+    }
+  })
 }
 
 // Capitals count too, so that Caps Lock doesn't spoil a dance.
@@ -41,8 +56,12 @@ table key_help(phase: Phase) -> Str {
   :finished => "Enter looser door   R this door again   Q quit"
 }
 
-const stage_columns = 80
-const stage_rows = 24
+fn draw_centered(edit frame: Frame, app: App) {
+  var stage = Frame.new((stage_columns, stage_rows))
+  draw_stage(edit stage, app)
+  (spare_columns, spare_rows) = (frame.columns - stage_columns, frame.rows - stage_rows)
+  frame.put_frame(spare_columns / 2, spare_rows / 2, stage)
+}
 
 fn draw_stage(edit frame: Frame, app: App) {
   draw_header(edit frame, app)

@@ -161,3 +161,47 @@ test "Space pauses, with the beats left in sight" {
   game.play(" ", 1m)
   expect game.screen().contains("Paused") and game.screen().contains("┃[D]┃")
 }
+
+test "a large window has the game in its middle" {
+  var game = Game((100, 30))
+  expect game.screen().lines()[3].starts_with(" ".repeat(11) + "Door 1")
+}
+
+test "a window that's too small pauses the dance, and says so" {
+  var game = Game()
+  game.play(" ", 1s)
+  game.session.resize(each((79, 24), (80, 23)))
+  game.play("", 20ms)
+  game.play("", 1m)
+  expect game.screen().contains("needs 80 columns")
+  game.session.resize((80, 24))
+  expect game.screen().contains("Paused") and game.app.dance.now == 1020ms
+}
+
+type Action = space | heel | toe | up | down | retry | enter | wait(u8) | sit_out | resize(u8, u8)
+type Actions = List<Action> where it.size <= 30
+
+test "any keys, waits and window sizes can be drawn, and only steps move mugs" (actions: Actions) {
+  var game = Game()
+  game.play(" ")
+  for action in actions {
+    before = game.app.dance
+    match action {
+      :space => game.play(" ")
+      :heel => game.play("d")
+      :toe => game.play("f")
+      :up => game.play("k")
+      :down => game.play("j")
+      :retry => game.play("r")
+      :enter => game.play("\r")
+      :wait(frames) => game.play("", frame_period * frames)
+      :sit_out => game.play("", 1m)
+      :resize(columns, rows) => game.session.resize((Int(columns), Int(rows)))
+    }
+
+    _ = game.screen()
+    if action is not :heel | :toe | :retry | :enter {
+      expect game.app.dance.mugs == before.mugs and game.app.dance.card == before.card
+    }
+  }
+}
