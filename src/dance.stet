@@ -75,10 +75,11 @@ pub fn Dance.strike(edit self, foot: Foot) {
   @mugs.jolt(@door, step)
 }
 
-// The latest strike, if it was less than `time` ago.
+// The latest strike, if it was less than `time` ago. Time stops at the end of the tune, so there's
+// none after that, or its splash would hang in the air.
 pub fn Dance.strike_within(self, time: Duration) -> Strike? {
   strike = try @last_strike
-  if @now - strike.at < time { strike } else { none }
+  if @now - strike.at < time and not @is_over() { strike } else { none }
 }
 
 pub fn Dance.score(self) -> Int {

@@ -2,6 +2,8 @@
 import sockets { FakeSignals }
 import system { FakeEnv, FakeLog, FakeStdin, FakeStdout }
 import unix { FakeTerminal }
+import extra/tui
+import ./level { Level }
 
 with Env = FakeEnv.new(),
   Log = FakeLog.new(),
@@ -17,6 +19,30 @@ test "q quits, and the terminal is put back" {
   Stdin.after(2s, "q")
   expect main() == 0 and Terminal.mode is :normal
   expect Stdout.out.contains("Dairy")
+}
+
+// What a terminal would be showing just before the program left the full screen.
+fn last_screen() -> Text {
+  var pane = tui.Pane.new(80, 24, 0)
+  (drawn, _) = Stdout.out.cut_bytes("\x1b[?1049l")
+  _ = pane.push(drawn)
+  pane.frame(0).text()
+}
+
+test "sweeping across the first door, on every beat, earns the full score" {
+  set_time_limit(120s)
+  run_as_written()
+  tune = Level { number: 1 }.tune()
+  sweep = ["j", "j", "j", "k", "k", "k", "k", "k", "j", "j"]
+  Stdin.after(1s, " ")
+  for index, beat in tune.beats {
+    Stdin.after(1s + beat.at, if beat.foot is :heel { "d" } else { "f" })
+    Stdin.after(1100ms + beat.at, sweep[index % sweep.size])
+  }
+
+  Stdin.after(2s + tune.length, "q")
+  expect main() == 0
+  expect last_screen().contains("timing 5,800 × 6 mugs = 34,800")
 }
 
 test "Ctrl-C isn't a success" {

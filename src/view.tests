@@ -205,3 +205,12 @@ test "any keys, waits and window sizes can be drawn, and only steps move mugs" (
     }
   }
 }
+
+test "a step at the last moment doesn't leave a splash on the result" {
+  var game = Game()
+  game.play(" ", game.app.dance.tune.length + 140ms)
+  game.play("d")
+  expect game.screen().contains("°o°")
+  game.play("", 20ms)
+  expect game.app.phase is :finished and not game.screen().contains("°o°")
+}

@@ -1,6 +1,4 @@
 // Types into the built program, PROGRAM, on a terminal of its own, and checks what it draws.
-//
-// Keep this to starting, a key or two and quitting. Test whole screens with a ui.Session.
 import exec
 import net
 import settings
@@ -25,13 +23,17 @@ fn main() {
     input_permit: exec.any_input(),
   }
 
-  // To pass arguments, write "{program} ARG" in place of `program`.
   :started(child) = exec.start(program, options) else panic("it didn't start")
   terminal = Exec.stream(child, :input) else panic("it has no terminal")
   var screen = tui.Pane.new(80, 24, 0)
   wait_for(terminal, edit screen, "Space start")
   terminal.add(" ".bytes)
   wait_for(terminal, edit screen, "D heel")
+  terminal.add("ddddddd".bytes)
+  wait_for(terminal, edit screen, "× 5 mugs")
+
+  // The beats only arrive if the real clock moves the lane along.
+  wait_for(terminal, edit screen, "Missed")
   terminal.add("q".bytes)
 
   // Read to the end, since it can't end while the terminal's buffer is full.
