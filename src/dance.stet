@@ -65,6 +65,20 @@ pub fn Dance.strike(edit self, foot: Foot) {
     }
   }
 
+  // A beat that has been claimed keeps its grade.
+  claim every i, entry in (old @card).entries {
+    if entry.grade is not none { @card.entries[i] == entry }
+  }
+
+  // A strike that's in time for a free beat of its foot is never a stray.
+  claim every entry in (old @card).entries {
+    if entry.grade is none
+        and entry.beat.foot == foot
+        and @now - 150ms <= entry.beat.at <= @now + 150ms {
+      @card.strays == old @card.strays
+    }
+  }
+
   // The result is final once the tune has ended.
   claim if (old self).is_over() { identical(self, old self) }
 
