@@ -15,7 +15,20 @@
 4. A mug moves only when its plank, or one braced to it, is struck. It falls only by walking off the
    door, and then it stays down.
 5. My score is my timing score times the mugs still standing. I get no points that my beats didn't
-   earn, and spilling a mug never helps me.
+   earn, and for the same timing, fewer mugs never score more.
 6. When the tune ends, there's always a looser door to try.
-7. The game is fair: each of the six named doors can be danced without a miss or a spill, and
+7. The game is fair: each of the first six doors can be danced without a miss or a spill, and
    neither standing still nor mashing the keys pays.
+
+## Other rules
+- A press claims the nearest free beat of its own foot, and the earlier of two that are equally near.
+  A press with the wrong foot is a stray, and leaves the beat free.
+- The timing score stops at 0, so a stray leaves no debt.
+- A tune begins with 3 seconds that have no beats. Steps in that time are strays, and jolt the door.
+- A jolt crosses only one brace.
+- The tune plays to its end even if every mug has fallen, and the next door is offered whatever the score.
+- There's no last door. After the sixth, the Great Barn Door comes back looser each time, and the six
+  tunes come round again. Those doors may be impossible to dance cleanly.
+- A window that's too small pauses the dance. Time spent suspended by Ctrl-Z doesn't count.
+- A terminal can't tell a held key from repeated presses, so each repeat is a step.
+- Q exits with 0, Ctrl-C with 130, and having no terminal with 1.
