@@ -72,3 +72,59 @@ test "a paused dance can be started again" {
 
   expect app.phase is :ready and app.dance.mugs == Mugs.new()
 }
+
+// Starts the tune on this door, and stamps on every plank until no mug is left.
+fn app_with_no_mugs(number: Int) -> App {
+  var app = App.new(Level { number })
+  app.apply(:start_or_pause, 0s)
+  for _ in 0..2 { app.apply(:shift(:up), 0s) }
+  while app.dance.mugs.standing_count() > 0 {
+    for _ in 0..60 { app.apply(:strike(:heel), 0s) }
+    app.apply(:shift(:down), 0s)
+  }
+
+  app
+}
+
+test "each door leads to a looser one, well past the sixth" {
+  var app = App.new()
+  for number in 1..=14 {
+    looseness = app.dance.door.looseness
+    app.apply(:start_or_pause, 1m * number)
+    app.apply(:next_door, 1m * (number + 1))
+    expect app.level.number == number + 1 and app.dance.door.looseness > looseness
+  }
+}
+
+test "with every mug down, the tune plays to its end, and then there's a looser door" {
+  number = each(1, 2, 6, 7)
+  var app = app_with_no_mugs(number)
+  first = app.dance.tune.beats[0]
+  app.apply(:strike(first.foot), first.at)
+  expect app.dance.card.timing_score == 100 and app.dance.score() == 0
+
+  app.tick(app.dance.tune.length + 150ms)
+  expect app.phase is :dancing
+  app.tick(app.dance.tune.length + 151ms)
+  expect app.phase is :finished
+
+  app.apply(:next_door, 1m)
+  expect app == App.new(Level { number: number + 1 })
+}
+
+test "a retry keeps the door that's out, from a pause or after the tune" {
+  level = Level { number: each(2, 6, 7) }
+  var app = app_with_no_mugs(level.number)
+  app.apply(:start_or_pause, each(1s, 1m))
+  app.apply(:retry, 2m)
+  expect app == App.new(level)
+}
+
+test "a dance that's under way can't be started again, or left for the next door from a pause" {
+  var app = app_with_no_mugs(2)
+  app.apply(:retry, 1s)
+  expect app.phase is :dancing and app.dance.now == 1s
+  app.apply(:start_or_pause, 2s)
+  app.apply(:next_door, 1m)
+  expect app.phase is :paused and app.level.number == 2
+}
