@@ -21,14 +21,24 @@ pub type App {
   // **Only time ends the tune,** whatever has become of the mugs or the score.
   claim (@phase is :finished) == (@dance.now > @dance.tune.length + 150ms)
 
-// How far the tune will have got at this reading of the clock.
-spec fn App.tune_time_at(self, clock: Duration) -> Duration {
-  if @phase is :dancing { @dance.now + (clock - @clock) } else { @dance.now }
+// The dance as it will be at this reading of the clock, if no command comes first.
+spec fn App.dance_at(self, clock: Duration) -> Dance {
+  if @phase is :dancing { advanced(@dance, clock - @clock) } else { @dance }
 }
 
 // The phase that a command meets if it comes at this reading of the clock.
 spec fn App.phase_at(self, clock: Duration) -> Phase {
-  if @tune_time_at(clock) > @dance.tune.length + 150ms { :finished } else { @phase }
+  if @dance_at(clock).now > @dance.tune.length + 150ms { :finished } else { @phase }
+}
+
+// The dance after one command, in this phase. Only a shift or a strike does anything to it.
+spec fn dance_after(dance: Dance, command: Command, phase: Phase) -> Dance {
+  if command is :strike(foot) and phase is :dancing { return struck_once(dance, foot) }
+  if command is :shift(direction) and phase is :ready | :dancing {
+    return shifted_once(dance, direction)
+  }
+
+  dance
 }
 
 pub fn App.new(level: Level = Level { number: 1 }) -> App {
@@ -41,7 +51,7 @@ pub fn App.new(level: Level = Level { number: 1 }) -> App {
 // Brings the game up to this reading of the clock. The tune plays only during the dance.
 pub fn App.tick(edit self, clock: Duration) {
   claim @level == old @level and @clock == clock
-  claim @phase == (old self).phase_at(clock) and @dance.now == (old self).tune_time_at(clock)
+  claim @phase == (old self).phase_at(clock) and @dance == (old self).dance_at(clock)
 
   if @phase is :dancing {
     @dance.advance(clock - @clock)
@@ -63,11 +73,11 @@ pub fn App.apply(edit self, command: Command, clock: Duration) {
   // Nothing else changes the door, so none is skipped and a retry keeps the one that's out.
   claim @level.number == old @level.number + if moves_on { 1 } else { 0 }
 
-  // Either of those begins afresh. Otherwise the tune goes on from where it was.
+  // Either of those begins afresh. Otherwise **one command is at most one step,** at its own time.
   claim if moves_on or starts_again {
     @phase is :ready and @dance == Dance.new(@level.door(), @level.tune())
   } else {
-    @dance.now == (old self).tune_time_at(clock) and @clock == clock
+    @dance == dance_after((old self).dance_at(clock), command, phase) and @clock == clock
   }
 
   claim if not (moves_on or starts_again) {
@@ -88,4 +98,20 @@ pub fn App.apply(edit self, command: Command, clock: Duration) {
     (:next_door, :finished) => self = App.new(@level.next())
     else => {}
   }
+}
+
+// A claim can't call a method that edits, so these make one call on a copy.
+fn advanced(take dance: Dance, time: Duration) -> Dance {
+  dance.advance(time)
+  dance
+}
+
+fn shifted_once(take dance: Dance, direction: Direction) -> Dance {
+  dance.shift(direction)
+  dance
+}
+
+fn struck_once(take dance: Dance, foot: Foot) -> Dance {
+  dance.strike(foot)
+  dance
 }

@@ -14,6 +14,13 @@ const stage_rows = 24
 // This runs again after every key or timer, so the state changes only inside a handler.
 pub fn show(edit app: App) {
   ui.intercept_keys(event => {
+    // **One key, one command,** and it's the one that the key stands for.
+    claim App.apply.calls.size
+      == if event is :key(key, :plain) and command_for(key) is not none { 1 } else { 0 }
+    claim before App.apply(_, command, clock) {
+      event is :key(key, :plain) and command_for(key) == command and last ui.elapsed returned clock
+    }
+
     :key(key, :plain) = event else return false
     if key is :char('q' | 'Q') { ui.quit() }
     if command_for(key) is some(command) { app.apply(command, ui.elapsed()) }
@@ -21,6 +28,9 @@ pub fn show(edit app: App) {
   })
 
   ui.with_size((columns, rows) => {
+    // A frame can pause the dance, but it never takes a step for the player.
+    claim before App.apply(_, command, _) { command is :start_or_pause }
+
     has_room = columns >= stage_columns and rows >= stage_rows
     if app.phase is :dancing and ui.every("frame", frame_period) {
       // A dance that can't be seen is paused.

@@ -1,9 +1,11 @@
 // A Session runs the view with no terminal.
+import ./door { Foot }
+import ./level { Level }
 
 type Game { app: App, session: ui.Session }
 
-fn Game.new(size: (Int, Int) = (80, 24)) -> Game {
-  Game { app: App.new(), session: ui.Session.new(size) }
+fn Game.new(size: (Int, Int) = (80, 24), door: Int = 1) -> Game {
+  Game { app: App.new(Level { number: door }), session: ui.Session.new(size) }
 }
 
 fn Game.screen(edit self) -> Text {
@@ -33,6 +35,17 @@ test "one key is one step" {
   game.play(" ", 3s)
   game.play("d")
   expect game.app.dance.mugs.by_plank[2] == :standing(160) and game.app.dance.card.strays == 0
+}
+
+test "on every door, one key claims one beat and moves the mug underfoot by one hop" {
+  door = each(1..=7)
+  (key, foot, force) = each(("d", Foot.heel, 2), ("f", Foot.toe, 1))
+  var game = Game(door: door)
+  beat = game.app.dance.tune.beats.first_where(each => each.foot == foot) else panic("it has both")
+  game.play(" ", beat.at)
+  game.play(key)
+  expect game.app.dance.mugs.by_plank[2] == :standing(192 - 4 * force * (door + 3))
+  expect game.app.dance.card.timing_score == 100 and game.app.dance.card.strays == 0
 }
 
 test "a key is judged at its own time, between frames" {
