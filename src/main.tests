@@ -21,10 +21,10 @@ test "q quits, and the terminal is put back" {
   expect Stdout.out.contains("Dairy")
 }
 
-// What a terminal would be showing just before the program left the full screen.
+// What a terminal would be showing just before the program left the full screen for good.
 fn last_screen() -> Text {
   var pane = tui.Pane.new(80, 24, 0)
-  (drawn, _) = Stdout.out.cut_bytes("\x1b[?1049l")
+  (drawn, _) = Stdout.out.cut_last_bytes("\x1b[?1049l")
   _ = pane.push(drawn)
   pane.frame(0).text()
 }
@@ -61,4 +61,19 @@ test "the terminal is put back after SIGTERM" {
 test "it says so if there's no terminal" {
   Terminal.attached = false
   expect main() == 1 and Log.lines.any(line => line.contains("can't use the terminal"))
+}
+
+// A fake terminal can't stop the program, which carries on by itself if no SIGCONT comes within a
+// second. So this suspension is short, and test/run.stet tries a real one.
+test "time spent suspended by Ctrl-Z doesn't count" {
+  run_as_written()
+  Stdin.after(1s, " ")
+  Stdin.after(2s, "\x1a")
+  Signals.after(2900ms, :cont)
+
+  // The first beat is 3 s into the tune, of which 1 s had been played.
+  Stdin.after(4900ms, "d")
+  Stdin.after(5s, "q")
+  expect main() == 0 and Terminal.set_input_mode(mode: :stopped) called
+  expect last_screen().contains("timing 100 × 6 mugs")
 }

@@ -13,18 +13,28 @@ fn wait_for(terminal: net.Conn, edit screen: tui.Pane, text: Str) {
   }
 }
 
-fn main() {
-  program = settings.program("PROGRAM") else panic("PROGRAM isn't set")
+// Starts the command on a terminal, plays on that, and then quits.
+fn on_terminal<E>(command: exec.Command, play: fn(net.Conn) fails E) {
   options = exec.Start {
     input: :terminal,
     output: :terminal,
+    error: :terminal,
     rows: 24,
     columns: 80,
     input_permit: exec.any_input(),
   }
 
-  :started(child) = exec.start(program, options) else panic("it didn't start")
+  :started(child) = exec.start(command, options) else panic("it didn't start")
   terminal = Exec.stream(child, :input) else panic("it has no terminal")
+  play(terminal)
+  terminal.add("q".bytes)
+
+  // Read to the end, since it can't end while the terminal's buffer is full.
+  while tasks.limit_waits(10s, () => terminal.next()) is not none {}
+  if not exec.wait_for_end(child) is :exited(0) { panic("it didn't end cleanly") }
+}
+
+fn spill_a_mug_and_miss_a_beat(terminal: net.Conn) {
   var screen = tui.Pane.new(80, 24, 0)
   wait_for(terminal, edit screen, "Space start")
   terminal.add(" ".bytes)
@@ -34,9 +44,28 @@ fn main() {
 
   // The beats only arrive if the real clock moves the lane along.
   wait_for(terminal, edit screen, "Missed")
-  terminal.add("q".bytes)
+}
 
-  // Read to the end, since it can't end while the terminal's buffer is full.
-  while tasks.limit_waits(10s, () => terminal.next()) is not none {}
-  if not exec.wait_for_end(child) is :exited(0) { panic("it didn't end cleanly") }
+// Ctrl-Z stops a program only under a shell that has job control. This one resumes it at Enter.
+const as_a_job = `set -m; "$PROGRAM"; echo suspended; read line; fg`
+
+fn suspend_and_resume(terminal: net.Conn) {
+  var screen = tui.Pane.new(80, 24, 0)
+  wait_for(terminal, edit screen, "Space start")
+  terminal.add(" \x1a".bytes)
+  wait_for(terminal, edit screen, "suspended")
+
+  // Three flags of the bunting would fade in this time, if it counted.
+  _ = tasks.sleep(5s)
+  terminal.add("\n".bytes)
+  wait_for(terminal, edit screen, "D heel")
+  terminal.add(" ".bytes)
+  wait_for(terminal, edit screen, "Paused")
+  if screen.frame(0).text().count("▽") >= 3 { panic("the tune played on while it was suspended") }
+}
+
+fn main() {
+  program = settings.program("PROGRAM") else panic("PROGRAM isn't set")
+  on_terminal(program, terminal => spill_a_mug_and_miss_a_beat(terminal))
+  on_terminal(exec.any_shell("sh", as_a_job), terminal => suspend_and_resume(terminal))
 }
