@@ -20,7 +20,11 @@ fn grade_for(error: Duration) -> Grade {
 // A beat, and the grade that it got if it has been claimed.
 pub data Entry { beat: Beat, grade: Grade? = none }
 
-fn Entry.distance_from(self, now: Duration) -> Duration { max(now - @beat.at, @beat.at - now) }
+fn Entry.distance_from(self, now: Duration) -> Duration {
+  claim result == if now < @beat.at { @beat.at - now } else { now - @beat.at }
+
+  max(now - @beat.at, @beat.at - now)
+}
 
 fn Entry.is_open_to(self, foot: Foot, now: Duration) -> Bool {
   claim result
@@ -47,8 +51,15 @@ spec fn earned(entries: [Entry]) -> Int {
   entries.sum(entry => if entry.grade is some(grade) { grade.points } else { 0 })
 }
 
+// The rewards that README.md promises, kept apart from the code that gives them.
+spec fn reward_for(error: Duration) -> (Grade, Int) {
+  if error > 100ms { (:ragged, 30) } else if error > 50ms { (:good, 60) } else { (:perfect, 100) }
+}
+
 pub fn Scorecard.new(beats: [Beat]) -> Scorecard {
   claim result.timing_score == 0 and result.entries.all(entry => entry.grade is none)
+  claim result.strays == 0 and result.entries.size == beats.size
+  claim every i, beat in beats { result.entries[i].beat == beat }
 
   Scorecard { entries: beats.map(beat => Entry { beat }) }
 }
@@ -76,6 +87,22 @@ pub fn Scorecard.press(edit self, foot: Foot, now: Duration) -> Verdict {
     :stray => every entry in old @entries { not entry.is_open_to(foot, now) }
   }
 
+  // It's the nearest of those, and the first on the card if two are equally near.
+  claim if result is :claimed(index, _) {
+    every i, rival in old @entries {
+      if i != index and rival.is_open_to(foot, now) {
+        (@entries[index].distance_from(now), index) < (rival.distance_from(now), i)
+      }
+    }
+  }
+
+  // The grade and its points follow from how near the press was.
+  claim if result is :claimed(index, grade) {
+    (grade, @timing_score - old @timing_score) == reward_for(@entries[index].distance_from(now))
+  }
+
+  // A stray costs 20, and leaves no debt.
+  claim if result is :stray { @timing_score == max(old @timing_score - 20, 0) }
   claim @strays == old @strays + if result is :stray { 1 } else { 0 }
 
   index = @nearest_open_beat(foot, now) else {
