@@ -20,8 +20,33 @@ pub type Dance {
   pub readonly now: Duration = 0s,
   pub readonly last_strike: Strike? = none,
 }
+  // The beats on the card are the tune's own.
+  claim @card.entries.size == @tune.beats.size
+    and every i, beat in @tune.beats { @card.entries[i].beat == beat }
+
+  // **Nothing is undone,** by these methods or by any that's added later.
+  claim every method { undoes_nothing(old self, self) }
+
+// The door and the tune are the same, claimed beats have kept their grades, and fallen mugs are
+// down.
+spec fn undoes_nothing(earlier: Dance, later: Dance) -> Bool {
+  later.door == earlier.door
+    and later.tune == earlier.tune
+    and every i, entry in earlier.card.entries {
+      if entry.grade is not none { later.card.entries.get(i) == entry }
+    }
+    and every plank, mug in earlier.mugs.by_plank {
+      if mug is :spilled(_) { later.mugs.by_plank[plank] == mug }
+    }
+}
 
 pub fn Dance.new(door: Door, tune: Tune) -> Dance {
+  // A dance begins with all six mugs aboard and nothing scored.
+  claim result.door == door and result.tune == tune and result.now == 0s
+  claim result.mugs.by_plank.all(mug => mug is :standing(_))
+  claim result.card.timing_score == 0 and result.card.strays == 0
+  claim result.card.entries.all(entry => entry.grade is none)
+
   Dance { door, tune, card: Scorecard.new(tune.beats), mugs: Mugs.new() }
 }
 
@@ -30,7 +55,7 @@ pub fn Dance.is_over(self) -> Bool { @now > @tune.length + window }
 
 pub fn Dance.advance(edit self, time: Duration) {
   // Time alone moves no mug and claims no beat.
-  claim identical(self, Dance { ..old self, now: @now })
+  claim identical(self, Dance { ..old self, now: old @now + time })
 
   @now += time
 }
@@ -39,6 +64,7 @@ pub fn Dance.advance(edit self, time: Duration) {
 pub fn Dance.shift(edit self, direction: Direction) {
   // Nor does a shift.
   claim identical(self, Dance { ..old self, plank: @plank })
+  claim @plank == (old @plank + if direction is :up { -1 } else { 1 }).clamp(0, 5)
 
   match direction {
     :up => if @plank > 0 { @plank -= 1 }
@@ -57,7 +83,9 @@ pub fn Dance.strike(edit self, foot: Foot) {
     }
   }
 
-  // One strike is one press, so no two beats change.
+  // One strike is one press, with this foot and at this time, so no two beats change.
+  claim @now == old @now
+  claim if not (old self).is_over() { @card == pressed_once(old @card, foot, @now) }
   claim @card.entries.size == old @card.entries.size
   claim every i in 0..@card.entries.size {
     every j in 0..i {
@@ -79,6 +107,14 @@ pub fn Dance.strike(edit self, foot: Foot) {
     }
   }
 
+  // Such a strike always adds to the score, and no other strike does.
+  claim (@card.timing_score > old @card.timing_score)
+    == (not (old self).is_over() and any entry in (old @card).entries {
+      entry.grade is none
+        and entry.beat.foot == foot
+        and entry.beat.at - 150ms <= @now <= entry.beat.at + 150ms
+    })
+
   // The result is final once the tune has ended.
   claim if (old self).is_over() { identical(self, old self) }
 
@@ -87,6 +123,12 @@ pub fn Dance.strike(edit self, foot: Foot) {
   verdict = @card.press(foot, @now)
   @last_strike = Strike { step, at: @now, verdict, mugs_before: @mugs }
   @mugs.jolt(@door, step)
+}
+
+// A claim can't call a method that edits, so this makes one press on a copy.
+fn pressed_once(take card: Scorecard, foot: Foot, now: Duration) -> Scorecard {
+  _ = card.press(foot, now)
+  card
 }
 
 // The latest strike, if it was less than `time` ago. Time stops at the end of the tune, so there's
