@@ -17,7 +17,11 @@ pub type BraceKind = batten | rocker
 
 pub data Brace { upper: Plank, lower: Plank, kind: BraceKind } where upper < lower
 
-pub fn Brace.joins(self, a: Plank, b: Plank) -> Bool { @upper == min(a, b) and @lower == max(a, b) }
+pub fn Brace.joins(self, a: Plank, b: Plank) -> Bool {
+  claim result == ((@upper == a and @lower == b) or (@upper == b and @lower == a))
+
+  @upper == min(a, b) and @lower == max(a, b)
+}
 
 // Every hop on a door is in proportion to its looseness.
 pub type Looseness = Int where it >= 1
@@ -35,6 +39,17 @@ pub fn Door.hop(self, step: Step, plank: Plank) -> Int {
     (result != 0) == any brace in @braces {
       (brace.upper == plank and brace.lower == step.plank)
         or (brace.lower == plank and brace.upper == step.plank)
+    }
+  }
+
+  // A heel drives the mug underfoot twice as far as a toe. A batten drives its mug out by half as
+  // much, and a rocker draws it back by half as much.
+  spec underfoot = @looseness * if step.foot is :heel { 8 } else { 4 }
+  claim if plank == step.plank { result == underfoot }
+  claim if plank != step.plank and result != 0 {
+    any brace in @braces {
+      brace.joins(step.plank, plank)
+        and 2 * result == if brace.kind is :batten { underfoot } else { -underfoot }
     }
   }
 

@@ -88,3 +88,27 @@ test "after the sixth door, the tunes come round again" {
   expect seventh.name() == "The Great Barn Door" and seventh.tune().title == "Gleaner's Walk"
   expect seventh.door().looseness == 10
 }
+
+// A door's name, its tune and its looseness.
+fn billing(number: DoorNumber) -> (Text, Text, Int) {
+  level = Level { number }
+  (level.name(), level.tune().title, level.door().looseness)
+}
+
+test billing {
+  1    => ("The Dairy Door", "Gleaner's Walk", 4)
+  2    => ("The Stable Door", "Cider Press Waltz", 5)
+  3    => ("The Granary Door", "Mice in the Barley", 6)
+  4    => ("The Hayloft Door", "The Last Sheaf Jig", 7)
+  5    => ("The Cowshed Door", "Thresher's Hornpipe", 8)
+  6    => ("The Great Barn Door", "Hinges Off Reel", 9)
+  8    => ("The Great Barn Door", "Cider Press Waltz", 11)
+  12   => ("The Great Barn Door", "Hinges Off Reel", 15)
+  13   => ("The Great Barn Door", "Gleaner's Walk", 16)
+  1000 => ("The Great Barn Door", "The Last Sheaf Jig", 1003)
+}
+
+test "each named door has its own braces, and later doors have the sixth's" {
+  number = each(1..=14)
+  expect Level { number }.door().braces == bracings[if number < 6 { number - 1 } else { 5 }].braces
+}
