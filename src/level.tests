@@ -75,6 +75,34 @@ test "mashing both keys earns less than a tenth of the timing score" {
   expect dance.card.timing_score < 10 * dance.tune.beats.size
 }
 
+// What a player who isn't listening does over and over.
+type Drumming = both_feet | alternating | heel_only | toe_only
+
+table feet_for(drumming: Drumming, is_even_turn: Bool) -> List<Foot> {
+  :both_feet   | _     => [:heel, :toe]
+  :alternating | true  => [:heel]
+  :alternating | false => [:toe]
+  :heel_only   | _     => [:heel]
+  :toe_only    | _     => [:toe]
+}
+
+// Slower mashing hits many beats, most of all at the tune's own pace, and starting on its first
+// beat.
+test "drumming steadily on any one plank scores less than a third of a perfect dance" {
+  var dance = start(each(1..=6)), is_even_turn = true
+  drumming = each(Drumming.all)
+  period = each(130ms, 200ms, 230ms, 260ms, 280ms, 300ms)
+  move_to(edit dance, each(0..plank_count))
+  dance.advance(dance.tune.beats[0].at)
+  while not dance.is_over() {
+    for foot in feet_for(drumming, is_even_turn) { dance.strike(foot) }
+    dance.advance(period)
+    is_even_turn = not is_even_turn
+  }
+
+  expect 3 * dance.score() < 100 * dance.tune.beats.size * 6
+}
+
 test "every mug can be rocked back, and no two planks are braced twice" {
   braces = bracings[each(0..bracings.size)].braces
   for a in 0..plank_count {
