@@ -2,19 +2,19 @@
 import ./door { Foot }
 import ./level { Level }
 
-type Game { app: App, session: ui.Session }
+pub type Game { pub app: App, session: ui.Session }
 
-fn Game.new(size: (Int, Int) = (80, 24), door: Int = 1) -> Game {
+pub fn Game.new(size: (Int, Int) = (80, 24), door: Int = 1) -> Game {
   Game { app: App.new(Level { number: door }), session: ui.Session.new(size) }
 }
 
-fn Game.screen(edit self) -> Text {
+pub fn Game.screen(edit self) -> Text {
   edit app = @app
   @session.render((edit provider) => with ui.View = edit provider { show(edit app) }).text()
 }
 
 // Types the keys, and then lets time pass.
-fn Game.play(edit self, keys: Str, then_wait: Duration = 0s) {
+pub fn Game.play(edit self, keys: Str, then_wait: Duration = 0s) {
   @session.send_keys(keys)
   _ = @screen()
   @session.advance(then_wait)

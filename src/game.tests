@@ -1,0 +1,153 @@
+// Plays the whole game by its keys, beside a plain model of README.md's rules. The model takes each
+// door's braces and tune from level.stet, and shares no other code with the game.
+import ./app { Phase }
+import ./door { Foot }
+import ./level { Level }
+import ./view { Game }
+
+type Model {
+  door: Int,
+  phase: Phase = :ready,
+  now: Duration = 0s,
+  plank: Int = 2,
+  // How far each mug is from its own end, or none once it has fallen.
+  insets: List<Int?> = [192, 192, 192, 192, 192, 192],
+  claimed: Set<Int> = Set(),
+  timing: Int = 0,
+}
+
+fn Model.level(self) -> Level { Level { number: @door } }
+
+fn Model.wait(edit self, time: Duration) {
+  if @phase is not :dancing { return }
+  @now += time
+  if @now > @level().tune().length + 150ms { @phase = :finished }
+}
+
+fn Model.press(edit self, key: Char) {
+  match (@phase, key) {
+    (:ready | :dancing, 'k') => @plank = max(@plank - 1, 0)
+    (:ready | :dancing, 'j') => @plank = min(@plank + 1, 5)
+    (:dancing, 'd') => @step(:heel, 8)
+    (:dancing, 'f') => @step(:toe, 4)
+    (:ready | :paused, ' ') => @phase = :dancing
+    (:dancing, ' ') => @phase = :paused
+    (:paused | :finished, 'r') => self = Model { door: @door }
+    (:finished, '\r') => self = Model { door: @door + 1 }
+    else => {}
+  }
+}
+
+fn Model.step(edit self, foot: Foot, force: Int) {
+  hop = force * (@door + 3)
+  @walk(@plank, hop)
+  for brace in @level().door().braces {
+    passed_on = if brace.kind is :batten { hop / 2 } else { -hop / 2 }
+    if brace.upper == @plank { @walk(brace.lower, passed_on) }
+    if brace.lower == @plank { @walk(brace.upper, passed_on) }
+  }
+
+  var nearest: Int? = none, least_gap = 151
+  for index, beat in @level().tune().beats {
+    gap = (beat.at - @now).ms().abs()
+    if beat.foot == foot and not @claimed.has(index) and gap < least_gap {
+      (nearest, least_gap) = (index, gap)
+    }
+  }
+
+  if nearest is some(index) {
+    @claimed.add(index)
+    @timing += if least_gap <= 50 { 100 } else if least_gap <= 100 { 60 } else { 30 }
+  } else {
+    @timing = max(@timing - 20, 0)
+  }
+}
+
+fn Model.walk(edit self, plank: Int, hop: Int) {
+  inset = @insets[plank] else return
+  @insets[plank] = if 0 <= inset - hop <= 1024 { inset - hop } else { none }
+}
+
+// Types the keys and lets time pass, in the game and in the model, and checks that they agree.
+fn play_both(edit game: Game, edit model: Model, keys: Str, then_wait: Duration = 0s) {
+  game.play(keys, then_wait)
+  for key in keys.chars { model.press(key) }
+  model.wait(then_wait)
+
+  dance = game.app.dance
+  insets =
+    dance.mugs.by_plank.map(mug => if mug is :standing(inset) { some(Int(inset)) } else { none })
+  expect (game.app.phase, dance.now, dance.plank) == (model.phase, model.now, model.plank)
+  expect insets == model.insets
+  expect_screen_of(model, game.screen())
+}
+
+fn expect_screen_of(model: Model, screen: Str) {
+  mugs = model.insets.count(inset => inset is not none)
+  tally = "timing {model.timing.with_commas()} × {mugs.with_noun("mug", "mugs")}"
+  header = screen.lines()[0].trim()
+  expect header.starts_with("Door {model.door}: ") and header.ends_with(tally)
+  expect screen.count("███⊃") == mugs and screen.count("≈≈") == 6 - mugs
+  match model.phase {
+    :ready => expect screen.contains(model.level().tune().title)
+    :dancing => expect screen.contains("Space pause")
+    :paused => expect screen.contains("Paused")
+    :finished => {
+      expect screen.lines()[3].trim() == "{tally} = {(model.timing * mugs).with_commas()}"
+      expect screen.contains("Door {model.door + 1} is looser") and screen.contains("Enter looser")
+    }
+  }
+}
+
+table Press | keys: Str {
+  space     | " "
+  heel      | "d"
+  toe       | "f"
+  stamp     | "ddddddd"
+  up        | "k"
+  down      | "j"
+  retry     | "r"
+  enter     | "\r"
+}
+
+// A wait is at least a frame long, so that the screen has caught up by its end.
+type WaitMs = Int where 20 <= it <= 700
+type Move = press(Press) | wait(WaitMs) | sit_out
+type Moves = List<Move> where it.size <= 30
+type StartingDoor = Int where 1 <= it <= 14
+
+test "any keys and waits, from any door, agree with the model" (door: StartingDoor, moves: Moves) {
+  var game = Game(door: door), model = Model { door }
+  play_both(edit game, edit model, " ", 2900ms)
+  for move in moves {
+    match move {
+      :press(press) => play_both(edit game, edit model, press.keys)
+      :wait(ms) => play_both(edit game, edit model, "", Duration.from_ms(ms))
+      :sit_out => play_both(edit game, edit model, "", 1m)
+    }
+  }
+}
+
+test "an evening of eight doors, each paused, started again and then played out" {
+  var game = Game(), model = Model { door: 1 }
+  for _ in 0..8 {
+    play_both(edit game, edit model, " dd\r r")
+    play_both(edit game, edit model, "j ", 3s)
+    play_both(edit game, edit model, "dfrkf", 1m)
+    play_both(edit game, edit model, "dj r ", 1m)
+    play_both(edit game, edit model, "\r")
+  }
+
+  expect game.app.level.number == 9
+}
+
+test "with every mug down, the tune plays on, scores nothing and leads to a looser door" {
+  var game = Game(door: 7), model = Model { door: 7 }
+  play_both(edit game, edit model, " kk")
+  for _ in 0..6 { play_both(edit game, edit model, "d".repeat(12) + "j") }
+  play_both(edit game, edit model, "", 3s)
+  play_both(edit game, edit model, "d", 1m)
+  expect game.screen().contains("timing 100 × 0 mugs = 0")
+  play_both(edit game, edit model, "\r")
+  expect game.screen().contains("Door 8: The Great Barn Door")
+}
