@@ -13,6 +13,9 @@ const stage_rows = 24
 
 // This runs again after every key or timer, so the state changes only inside a handler.
 pub fn show(edit app: App) {
+  // Only a command can bring out a door.
+  claim never uses App.new except [App.apply]
+
   ui.intercept_keys(event => {
     // **One key, one command,** and it's the one that the key stands for.
     claim App.apply.calls.size

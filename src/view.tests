@@ -63,6 +63,43 @@ test "the arrows, K and J shift the dancer" {
   expect game.app.dance.plank == plank
 }
 
+test "K, J and R work with Caps Lock too" {
+  var game = Game()
+  game.play("KKJ")
+  expect game.app.dance.plank == 1
+  game.play(" D R")
+  expect game.app == App.new()
+}
+
+// A game in which a step has been taken, unless it's yet to start.
+fn game_in(phase: Phase) -> Game {
+  var game = Game()
+  if phase is not :ready { game.play(" d") }
+  if phase is :paused { game.play(" ") }
+  if phase is :finished { game.play("", 1m) }
+  expect game.app.phase == phase
+  game
+}
+
+test "Q quits at any point, even in a window that's too small" {
+  var game = game_in(each(Phase.all))
+  game.session.resize(each((80, 24), (20, 5)))
+  game.play(each("q", "Q"))
+  expect game.session.has_quit()
+}
+
+test "no other key does anything, and nor does a paste or a key with Ctrl or Alt" {
+  var game = game_in(each(Phase.all))
+  before = game.app
+  for byte in u8('!')..=u8('~') {
+    if not "dfjkqr".has(byte.lower_ascii()) { game.play("{Char(byte)}") }
+  }
+
+  // Tab, Backspace, left, right, Ctrl-D, Alt-F, Alt-Q and a paste.
+  game.play("\t\x7f\x1b[D\x1b[C\x04\x1bf\x1bq\x1b[200~d r\r\x1b[201~")
+  expect game.app == before and not game.session.has_quit()
+}
+
 test "when the tune is over, Enter brings the next door" {
   var game = Game()
   game.play(" ", 1m)
