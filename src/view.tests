@@ -228,6 +228,13 @@ test "a window that's too small pauses the dance, and says so" {
   expect game.screen().contains("Paused") and game.app.dance.now == 1020ms
 }
 
+test "Space can't keep a dance going in a window that's too small" {
+  var game = Game((79, 24))
+  game.play(" ", 20ms)
+  game.play("", 1m)
+  expect game.app.phase is :paused and game.app.dance.now == 20ms
+}
+
 type Action = space | heel | toe | up | down | retry | enter | wait(u8) | sit_out | resize(u8, u8)
 type Actions = List<Action> where it.size <= 30
 
