@@ -5,6 +5,9 @@
   game takes the stricter reading. A hop follows from the foot, the plank that's struck, the plank
   that the mug is on and the door, and not from how far along its plank the mug has got.
 - Does a step that claims no beat still jolt the door? Here it does, since "each strike jolts".
+- How little should mashing earn (rule 7)? Fast mashing earns next to nothing, but drumming at about
+  the tune's pace, without looking, gets up to about 30% of a perfect score. Here that counts as not
+  paying. A stray would have to cost more to bring it down.
 
 ## Rules that must always hold
 1. One key press claims at most one beat, and a press that's in time for a free beat of its foot
@@ -29,6 +32,7 @@
 - The tune plays to its end even if every mug has fallen, and the next door is offered whatever the score.
 - There's no last door. After the sixth, the Great Barn Door comes back looser each time, and the six
   tunes come round again. Those doors may be impossible to dance cleanly.
-- A window that's too small pauses the dance. Time spent suspended by Ctrl-Z doesn't count.
+- A window that's too small pauses the dance at the next frame, which is within 20 ms.
+- Time spent suspended by Ctrl-Z doesn't count.
 - A terminal can't tell a held key from repeated presses, so each repeat is a step.
 - Q exits with 0, Ctrl-C with 130, and having no terminal with 1.

@@ -30,23 +30,43 @@ It needs a terminal of at least 80 columns and 24 rows. There's no sound, and no
 - Your score is those points times the mugs still standing.
 
 ## What's proved
-- A strike claims at most one beat, and a claimed beat is never claimed or graded again. Until the
-  tune ends, a strike claims a beat exactly when a free one for that foot is within 150 ms.
-- How far a mug hops follows from the door, the foot, the plank struck and the mug's plank, and from
-  nothing else. A strike jolts its own plank and those braced to it, and no others.
-- A mug falls only when its hop takes it past an end, and stays down. Waiting and shifting move no
-  mug and claim no beat.
-- The timing score is never negative or more than the claimed beats' grades are worth, and a stray
-  takes at most 20 from it. The score is that times the mugs standing.
-- On the next door, every step throws the struck plank's mug further.
+- **Keys.** The key handler gives one command for a key that has one, and none for any other. It gives
+  it at the time when the key is read. A command is at most one strike or shift, a strike counts only
+  during the dance, and a frame never strikes or shifts by itself.
+- **Beats.** A strike claims at most one beat, and a claimed beat is never claimed or graded again.
+  Until the tune ends, a strike claims a beat exactly when a free one for that foot is within 150 ms.
+  It claims the nearest, or the first in the tune if two are equally near.
+- **Hops.** How far a mug hops follows from the door, the foot, the plank struck and the mug's plank,
+  and from nothing else. A strike jolts its own plank and those braced to it, and no others, by the
+  amounts and in the directions that are given above.
+- **Mugs.** All six are standing when a dance begins. One falls only when its hop takes it past an
+  end, and stays down for the rest of that dance. Waiting and shifting move no mug and claim no beat.
+- **The score.** A beat earns the points that are given above, and a stray costs 20, or all that's left
+  if that's less. The timing score is never negative or more than the claimed beats are worth. The
+  score is that times the mugs standing, so for the same timing, fewer mugs never score more.
+- **Time.** The tune keeps pace with the clock during the dance, and stands still at any other time.
+  It ends exactly when more than its length and 150 ms have been played, even if no mug is left.
+- **Doors.** After the tune, the command for the next door always brings it, on any door and with any
+  score. On that door, every step throws the struck plank's mug further. No other command changes the
+  door, and a retry begins the same one afresh.
+
+## Where the proofs stop
+- They begin at a decoded key and a reading of the clock. They take on trust that the terminal library
+  hands over each key once, and that its clock is right.
+- They end at the game's state, and say nothing about what's drawn.
+- They take each door's braces and each tune's beats and length as given.
+- They cover the calls that return. Overflow and indexes are checked at run time.
 
 ## What's only tested
-- That one key makes one strike, at the time when it's read, and all else about the keys, the screen,
-  pausing, the end of the tune and moving on to the next door.
-- Which of two beats a press claims, and the grade that it gets. These are compared with a plain
-  model.
-- The size of each hop, and its direction on a braced plank.
-- Fairness. A robot dances each of the first six doors without a miss or a spill, shifting at most
-  one plank between beats. Standing on one plank always spills a mug, and mashing earns next to nothing.
-
-Arithmetic is checked for overflow at run time.
+- Which key gives which command, quitting, and the exit codes.
+- That frames keep the tune moving, and that a window that's too small pauses it.
+- That time spent suspended by Ctrl-Z doesn't count. This is tried on a fake terminal, and on the
+  built program under a shell.
+- The screen. The door's number, the score and the count of mugs are compared with a plain model of
+  the whole game, starting from any of the first 14 doors. The braces, arrows, warnings and puddles are
+  checked on the first six.
+- Which braces and tune each door has, where the mugs start, and that a tune's beats are in order.
+- Fairness, on the first six doors. A robot dances each without a miss or a spill, shifting at most one
+  plank between beats. Standing on one plank always spills a mug. Fast mashing of both keys earns less
+  than a tenth of the timing score. Steady drumming on one plank, in four patterns and at six paces,
+  earns less than a third of a perfect score.
