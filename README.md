@@ -52,7 +52,8 @@ It needs a terminal of at least 80 columns and 24 rows. There's no sound, and no
 
 ## Where the proofs stop
 - They begin at a decoded key and a reading of the clock. They take on trust that the terminal library
-  hands over each key once, and that its clock is right.
+  hands over each key once, and that its clock is right. The claims on keys and frames cover the
+  view's two handlers, so a new handler needs its own.
 - They end at the game's state, and say nothing about what's drawn.
 - They take each door's braces and each tune's beats and length as given.
 - They cover the calls that return. Overflow and indexes are checked at run time.
@@ -67,6 +68,6 @@ It needs a terminal of at least 80 columns and 24 rows. There's no sound, and no
   checked on the first six.
 - Which braces and tune each door has, where the mugs start, and that a tune's beats are in order.
 - Fairness, on the first six doors. A robot dances each without a miss or a spill, shifting at most one
-  plank between beats. Standing on one plank always spills a mug. Fast mashing of both keys earns less
-  than a tenth of the timing score. Steady drumming on one plank, in four patterns and at six paces,
-  earns less than a third of a perfect score.
+  plank between beats. Dancing every beat on one plank always spills a mug. Fast mashing of both keys
+  earns less than a tenth of the timing score. Steady drumming on one plank, in four patterns and at
+  six paces, earns less than a third of a perfect score.
