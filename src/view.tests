@@ -235,6 +235,23 @@ test "Space can't keep a dance going in a window that's too small" {
   expect game.app.phase is :paused and game.app.dance.now == 20ms
 }
 
+test "holding Space in a window that's too small doesn't play the tune" {
+  var game = Game()
+  game.play(" ", 1s)
+  game.play(" ")
+  game.session.resize((79, 24))
+  for _ in 0..100 { game.play(" ", 30ms) }
+  expect game.app.dance.now == 1s
+}
+
+test "a result isn't thrown away while the window is too small to show it" {
+  var game = game_in(:finished)
+  game.session.resize((79, 24))
+  game.play(each("\r", "r"))
+  game.session.resize((80, 24))
+  expect game.screen().contains("58 missed, 1 stray")
+}
+
 type Action = space | heel | toe | up | down | retry | enter | wait(u8) | sit_out | resize(u8, u8)
 type Actions = List<Action> where it.size <= 30
 
