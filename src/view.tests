@@ -255,29 +255,51 @@ test "a result isn't thrown away while the window is too small to show it" {
 type Action = space | heel | toe | up | down | retry | enter | wait(u8) | sit_out | resize(u8, u8)
 type Actions = List<Action> where it.size <= 30
 
+fn Game.act(edit self, action: Action) {
+  match action {
+    :space => @play(" ")
+    :heel => @play("d")
+    :toe => @play("f")
+    :up => @play("k")
+    :down => @play("j")
+    :retry => @play("r")
+    :enter => @play("\r")
+    :wait(frames) => @play("", frame_period * frames)
+    :sit_out => @play("", 1m)
+    :resize(columns, rows) => @session.resize((Int(columns), Int(rows)))
+  }
+
+  _ = @screen()
+}
+
 test "any keys, waits and window sizes can be drawn, and only steps move mugs" (actions: Actions) {
   var game = Game()
   game.play(" ")
   for action in actions {
     before = game.app.dance
-    match action {
-      :space => game.play(" ")
-      :heel => game.play("d")
-      :toe => game.play("f")
-      :up => game.play("k")
-      :down => game.play("j")
-      :retry => game.play("r")
-      :enter => game.play("\r")
-      :wait(frames) => game.play("", frame_period * frames)
-      :sit_out => game.play("", 1m)
-      :resize(columns, rows) => game.session.resize((Int(columns), Int(rows)))
-    }
-
-    _ = game.screen()
+    game.act(action)
     if action is not :heel | :toe | :retry | :enter {
       expect game.app.dance.mugs == before.mugs and game.app.dance.card == before.card
     }
   }
+}
+
+test "a game that can't be seen is just as it was left" (phase: Phase, actions: Actions) {
+  var game = game_in(phase)
+  game.session.resize((79, 24))
+  game.play("", frame_period)  // A dance pauses at the next frame.
+  left = game.app
+  for action in actions {
+    if action is :resize(columns, rows) and columns >= 80 and rows >= 24 { continue }
+    game.act(action)
+    expect game.app.phase == left.phase and game.app.level == left.level
+    expect game.app.dance == left.dance
+  }
+
+  // The keys work again as soon as there's room.
+  game.session.resize((80, 24))
+  game.play("r ")
+  expect game.app.phase is :dancing
 }
 
 test "a step at the last moment doesn't leave a splash on the result" {
