@@ -32,7 +32,8 @@
 - The tune plays to its end even if every mug has fallen, and the next door is offered whatever the score.
 - There's no last door. After the sixth, the Great Barn Door comes back looser each time, and the six
   tunes come round again. Those doors may be impossible to dance cleanly.
-- A window that's too small pauses the dance at the next frame, which is within 20 ms.
+- A window that's too small pauses the dance at the next frame, which is within 20 ms. No key but Q,
+  Ctrl-C and Ctrl-Z does anything until there's room again.
 - Time spent suspended by Ctrl-Z doesn't count.
 - A terminal can't tell a held key from repeated presses, so each repeat is a step.
 - Q exits with 0, Ctrl-C with 130, and having no terminal with 1.

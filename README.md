@@ -30,9 +30,9 @@ It needs a terminal of at least 80 columns and 24 rows. There's no sound, and no
 - Your score is those points times the mugs still standing.
 
 ## What's proved
-- **Keys.** The key handler gives one command for a key that has one, and none for any other. It gives
-  it at the time when the key is read. A command is at most one strike or shift, a strike counts only
-  during the dance, and a frame never strikes or shifts by itself.
+- **Keys.** While there's room to show the game, a key that has a command gives it once, at the time
+  when the key is read. Any other key gives none. A command is at most one strike or shift, a strike
+  counts only during the dance, and a frame never strikes or shifts by itself.
 - **Beats.** A strike claims at most one beat, and a claimed beat is never claimed or graded again.
   Until the tune ends, a strike claims a beat exactly when a free one for that foot is within 150 ms.
   It claims the nearest, or the first in the tune if two are equally near.
@@ -60,7 +60,8 @@ It needs a terminal of at least 80 columns and 24 rows. There's no sound, and no
 
 ## What's only tested
 - Which key gives which command, quitting, and the exit codes.
-- That frames keep the tune moving, and that a window that's too small pauses it.
+- That frames keep the tune moving, and that a window that's too small pauses it and leaves the game
+  as it was.
 - That time spent suspended by Ctrl-Z doesn't count. This is tried on a fake terminal, and on the
   built program under a shell.
 - The screen. The door's number, the score and the count of mugs are compared with a plain model of

@@ -16,30 +16,10 @@ pub fn show(edit app: App) {
   // Only a command can bring out a door.
   claim never uses App.new except [App.apply]
 
-  ui.intercept_keys(event => {
-    // **One key, one command,** and it's the one that the key stands for.
-    claim App.apply.calls.size
-      == if event is :key(key, :plain) and command_for(key) is not none { 1 } else { 0 }
-    claim before App.apply(_, command, clock) {
-      event is :key(key, :plain) and command_for(key) == command and last ui.elapsed returned clock
-    }
-
-    :key(key, :plain) = event else return false
-    if key is :char('q' | 'Q') { ui.quit() }
-    if command_for(key) is some(command) { app.apply(command, ui.elapsed()) }
-    true
-  })
-
   ui.with_size((columns, rows) => {
-    // A frame can pause the dance, but it never takes a step for the player.
-    claim before App.apply(_, command, _) { command is :start_or_pause }
-
     has_room = columns >= stage_columns and rows >= stage_rows
-    if app.phase is :dancing and ui.every("frame", frame_period) {
-      // A dance that can't be seen is paused.
-      if has_room { app.tick(ui.elapsed()) } else { app.apply(:start_or_pause, ui.elapsed()) }
-    }
-
+    handle_keys(edit app, has_room)
+    handle_frames(edit app, has_room)
     if has_room {
       ui.canvas((edit frame) => draw_centered(edit frame, app))
     } else {
@@ -48,6 +28,38 @@ pub fn show(edit app: App) {
       )
     }
   })
+}
+
+// Only Q works while there's no room to show the game.
+fn handle_keys(edit app: App, has_room: Bool) {
+  ui.intercept_keys(event => {
+    // **One key, one command,** and it's the one that the key stands for.
+    claim App.apply.calls.size
+      == if has_room and event is :key(key, :plain) and command_for(key) is not none {
+        1
+      } else {
+        0
+      }
+
+    claim before App.apply(_, command, clock) {
+      event is :key(key, :plain) and command_for(key) == command and last ui.elapsed returned clock
+    }
+
+    :key(key, :plain) = event else return false
+    if key is :char('q' | 'Q') { ui.quit() }
+    if has_room and command_for(key) is some(command) { app.apply(command, ui.elapsed()) }
+    true
+  })
+}
+
+fn handle_frames(edit app: App, has_room: Bool) {
+  // A frame can pause the dance, but it never takes a step for the player.
+  claim before App.apply(_, command, _) { command is :start_or_pause }
+
+  if app.phase is :dancing and ui.every("frame", frame_period) {
+    // A dance that can't be seen is paused.
+    if has_room { app.tick(ui.elapsed()) } else { app.apply(:start_or_pause, ui.elapsed()) }
+  }
 }
 
 // Capitals count too, so that Caps Lock doesn't spoil a dance.

@@ -83,7 +83,7 @@ fn game_in(phase: Phase) -> Game {
 
 test "Q quits at any point, even in a window that's too small" {
   var game = game_in(each(Phase.all))
-  game.session.resize(each((80, 24), (20, 5)))
+  game.session.resize(each((80, 24), (20, 5), (1, 1), (0, 0)))
   game.play(each("q", "Q"))
   expect game.session.has_quit()
 }
@@ -228,11 +228,20 @@ test "a window that's too small pauses the dance, and says so" {
   expect game.screen().contains("Paused") and game.app.dance.now == 1020ms
 }
 
-test "Space can't keep a dance going in a window that's too small" {
+test "Space can't start a dance in a window that's too small" {
   var game = Game((79, 24))
   game.play(" ", 20ms)
   game.play("", 1m)
-  expect game.app.phase is :paused and game.app.dance.now == 20ms
+  expect game.app.phase is :ready and game.app.dance.now == 0s
+}
+
+test "a step between the window's shrinking and the next frame doesn't count" {
+  var game = Game()
+  game.play(" ", 3s)
+  before = game.app.dance
+  game.session.resize((80, 23))
+  game.play("d")
+  expect game.app.dance == before
 }
 
 test "holding Space in a window that's too small doesn't play the tune" {
