@@ -166,6 +166,12 @@ test "the dancer is drawn on the plank that the next step will strike" {
   expect game.screen().lines()[8].contains("<O>")
 }
 
+test "the dancer stays in sight on a plank whose mug has been drawn back to the middle" {
+  var game = Game()
+  game.play("k " + "d".repeat(21) + "k", 1s)
+  expect game.screen().lines()[8].contains("<O>")
+}
+
 test "arrows show where the next step would send each mug that it jolts" {
   var game = Game()
   lines = game.screen().lines().map(line => line.replace("▁", ""))
