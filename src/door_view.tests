@@ -1,13 +1,17 @@
 // The player chooses each step from this picture, so it has to be true of every door.
+import ./door { Foot }
 import ./level { Level }
+
+fn move_to(edit dance: Dance, plank: Plank) {
+  while dance.plank != plank {
+    dance.shift(if plank < dance.plank { :up } else { :down })
+  }
+}
 
 fn dance_on(door: Int, plank: Plank) -> Dance {
   level = Level { number: door }
   var dance = Dance.new(level.door(), level.tune())
-  while dance.plank != plank {
-    dance.shift(if plank < dance.plank { :up } else { :down })
-  }
-
+  move_to(edit dance, plank)
   dance
 }
 
@@ -66,6 +70,40 @@ test "a mug has a warning exactly when the next heel spills it, and a puddle at 
       puddle_column = picture(dance)[row].cut_text("≈≈").0.char_count()
       was_on_left = mug_column(before[row]) < middle_column
       expect if was_on_left { puddle_column < first_column } else { puddle_column > end_column }
+    }
+  }
+}
+
+// The whole dancer is on the right plank, and so is every mug, with its arrows and any warning.
+fn expect_all_in_sight(dance: Dance) {
+  rows = picture(dance)
+  head = rows[2 * dance.plank].char_list().find('O') else panic("the dancer has no head")
+  for line_index, line in pose(dance) {
+    drawn = rows[2 * dance.plank + line_index].char_list()[head - 2..]
+    for offset, char in line.char_list() { expect char == ' ' or drawn[offset] == char }
+  }
+
+  for plank, mug in dance.mugs.by_plank {
+    if mug is :spilled(_) { continue }
+    (top, bottom) = (rows[2 * plank], rows[2 * plank + 1])
+    hop = dance.door.hop(Step { foot: :heel, plank: dance.plank }, plank)
+    arrows = if plank == dance.plank { 2 } else if hop != 0 { 1 } else { 0 }
+    expect bottom.contains("███⊃") and bottom.count("◀") + bottom.count("▶") == arrows
+    expect top.contains("!") == (mug.after_hop(hop) is :spilled(_))
+  }
+}
+
+// On the first door, each heel draws a mug back by one column, so it stops at every one. Door 70 is
+// loose enough for a mug in the middle to have a warning.
+test "wherever a mug has got to, it and the dancer are both in full view" {
+  (door, foot) = each((1, Foot.heel), (6, Foot.toe), (70, Foot.toe))
+  var dance = dance_on(door, each(0..plank_count))
+  for _ in 0..53 {
+    dance.strike(foot)
+    for plank in 0..plank_count {
+      var shifted = copy dance
+      move_to(edit shifted, plank)
+      expect_all_in_sight(shifted)
     }
   }
 }
