@@ -29,6 +29,7 @@
 - The timing score stops at 0, so a stray leaves no debt.
 - A tune begins with 3 seconds that have no beats. Steps in that time are strays, and jolt the door.
 - A jolt crosses only one brace.
+- The dancer stands aside for a mug in the middle of the plank. That's only drawn, and changes no hop.
 - The tune plays to its end even if every mug has fallen, and the next door is offered whatever the score.
 - There's no last door. After the sixth, the Great Barn Door comes back looser each time, and the six
   tunes come round again. Those doors may be impossible to dance cleanly.

@@ -66,7 +66,8 @@ It needs a terminal of at least 80 columns and 24 rows. There's no sound, and no
   built program under a shell.
 - The screen. The door's number, the score and the count of mugs are compared with a plain model of
   the whole game, starting from any of the first 14 doors. The braces, arrows, warnings and puddles are
-  checked on the first six.
+  checked on the first six. That the dancer and the mugs never hide each other is checked on doors 1,
+  6 and 70.
 - Which braces and tune each door has, where the mugs start, and that a tune's beats are in order.
 - Fairness, on the first six doors. A robot dances each without a miss or a spill, shifting at most one
   plank between beats. Dancing every beat on one plank always spills a mug. Fast mashing of both keys

@@ -12,6 +12,12 @@ const door_columns = 64
 const end_column = first_column + door_columns
 const middle_column = first_column + door_columns / 2
 
+const dancer_columns = 5
+const mug_columns = 4
+
+// The two arrows in front of the mug underfoot, and the gap between them and it.
+const arrow_columns = 3
+
 const rattle_time = 140ms
 
 const plain_wood = Color.rgb(92, 58, 28)
@@ -26,7 +32,7 @@ pub fn draw(edit frame: Frame, dance: Dance) {
   draw_planks(edit frame, dance)
   for index, brace in dance.door.braces { draw_brace(edit frame, dance, index, brace) }
   for offset, line in pose(dance) {
-    paint(edit frame, dance, middle_column - 2, row_of(dance.plank) + offset, line, foam)
+    paint(edit frame, dance, dancer_column(dance), row_of(dance.plank) + offset, line, foam)
   }
 
   for plank in 0..plank_count {
@@ -43,6 +49,14 @@ fn row_of(plank: Plank) -> Int { first_row + 2 * plank }
 
 // The mugs start at alternate ends.
 fn starts_on_left(plank: Plank) -> Bool { plank % 2 == 0 }
+
+// The first column of a mug.
+fn column_of(plank: Plank, inset: Inset) -> Int {
+  // A mug on the very edge hangs half over it.
+  from_end = inset * door_columns / door_length
+  center = if starts_on_left(plank) { first_column + from_end } else { end_column - from_end }
+  center - mug_columns / 2
+}
 
 fn is_rattling(dance: Dance, plank: Plank) -> Bool {
   dance.strike_within(rattle_time) is some(strike) and dance.door.hop(strike.step, plank) != 0
@@ -105,6 +119,20 @@ fn draw_brace(edit frame: Frame, dance: Dance, index: Int, brace: Brace) {
   }
 }
 
+// The dancer keeps to the middle of the plank, but stands behind its mug while that's in the way.
+fn dancer_column(dance: Dance) -> Int {
+  usual = middle_column - dancer_columns / 2
+  :standing(inset) = dance.mugs.by_plank[dance.plank] else return usual
+  mug = column_of(dance.plank, inset)
+  (first, end, behind) = if starts_on_left(dance.plank) {
+    (mug - arrow_columns, mug + mug_columns, mug + mug_columns)
+  } else {
+    (mug, mug + mug_columns + arrow_columns, mug - dancer_columns)
+  }
+
+  if first < usual + dancer_columns and usual < end { behind } else { usual }
+}
+
 fn pose(dance: Dance) -> [Str; 2] {
   match dance.strike_within(rattle_time)?.step.foot {
     some(:heel) => [` \O/ `, `*▟ ▙*`]
@@ -114,10 +142,7 @@ fn pose(dance: Dance) -> [Str; 2] {
 }
 
 fn draw_mug(edit frame: Frame, dance: Dance, plank: Plank, inset: Inset) {
-  // A mug on the very edge hangs half over it.
-  from_end = inset * door_columns / door_length
-  center = if starts_on_left(plank) { first_column + from_end } else { end_column - from_end }
-  (column, row) = (center - 2, row_of(plank))
+  (column, row) = (column_of(plank, inset), row_of(plank))
   paint(edit frame, dance, column, row, if is_rattling(dance, plank) { "°o°" } else { "▄▄▄" }, foam)
   paint(edit frame, dance, column, row + 1, "███⊃", ale)
   draw_forecast(edit frame, dance, plank, inset, column)
