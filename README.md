@@ -32,7 +32,8 @@ It needs a terminal of at least 80 columns and 24 rows. There's no sound, and no
 ## What's proved
 - **Keys.** While there's room to show the game, a key that has a command gives it once, at the time
   when the key is read. Any other key gives none. A command is at most one strike or shift, a strike
-  counts only during the dance, and a frame never strikes or shifts by itself.
+  counts only during the dance, and a frame never strikes, shifts or starts a dance by itself. Nothing
+  but a key or a frame gives a command.
 - **Beats.** A strike claims at most one beat, and a claimed beat is never claimed or graded again.
   Until the tune ends, a strike claims a beat exactly when a free one for that foot is within 150 ms.
   It claims the nearest, or the first in the tune if two are equally near.
@@ -44,16 +45,17 @@ It needs a terminal of at least 80 columns and 24 rows. There's no sound, and no
 - **The score.** A beat earns the points that are given above, and a stray costs 20, or all that's left
   if that's less. The timing score is never negative or more than the claimed beats are worth. The
   score is that times the mugs standing, so for the same timing, fewer mugs never score more.
-- **Time.** The tune keeps pace with the clock during the dance, and stands still at any other time.
-  It ends exactly when more than its length and 150 ms have been played, even if no mug is left.
+- **Time.** The tune moves by just as much as the clock does during the dance, and stands still at any
+  other time. It ends exactly when more than its length and 150 ms have been played, even if no mug is
+  left.
 - **Doors.** After the tune, the command for the next door always brings it, on any door and with any
   score. On that door, every step throws the struck plank's mug further. No other command changes the
   door, and a retry begins the same one afresh.
 
 ## Where the proofs stop
 - They begin at a decoded key and a reading of the clock. They take on trust that the terminal library
-  hands over each key once, and that its clock is right. The claims on keys and frames cover the
-  view's two handlers, so a new handler needs its own.
+  hands over each key once, and that its clock is right. A key that's read late, as when the terminal
+  has frozen, is judged late.
 - They end at the game's state, and say nothing about what's drawn.
 - They take each door's braces and each tune's beats and length as given.
 - They cover the calls that return. Overflow and indexes are checked at run time.

@@ -16,6 +16,10 @@ pub fn show(edit app: App) {
   // Only a command can bring out a door.
   claim never uses App.new except [App.apply]
 
+  // Only a key or a frame gives a command or moves the tune along.
+  claim never uses App.apply except [handle_keys, handle_frames]
+  claim never uses App.tick except [App.apply, handle_frames]
+
   ui.with_size((columns, rows) => {
     has_room = columns >= stage_columns and rows >= stage_rows
     handle_keys(edit app, has_room)
@@ -53,8 +57,14 @@ fn handle_keys(edit app: App, has_room: Bool) {
 }
 
 fn handle_frames(edit app: App, has_room: Bool) {
-  // A frame can pause the dance, but it never takes a step for the player.
-  claim before App.apply(_, command, _) { command is :start_or_pause }
+  // A frame can pause a dance that can't be seen, but it never starts one or takes a step.
+  claim before App.apply(current, command, _) {
+    command is :start_or_pause and current.phase is :dancing and not has_room
+  }
+
+  // **The tune keeps to the clock,** since a frame passes on its reading unchanged.
+  claim before App.tick(_, clock) { last ui.elapsed returned clock }
+  claim before App.apply(_, _, clock) { last ui.elapsed returned clock }
 
   if app.phase is :dancing and ui.every("frame", frame_period) {
     // A dance that can't be seen is paused.
