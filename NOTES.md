@@ -5,9 +5,10 @@
   game takes the stricter reading. A hop follows from the foot, the plank that's struck, the plank
   that the mug is on and the door, and not from how far along its plank the mug has got.
 - Does a step that claims no beat still jolt the door? Here it does, since "each strike jolts".
-- How little should mashing earn (rule 7)? Fast mashing earns next to nothing, but drumming at about
-  the tune's pace, without looking, gets up to about 30% of a perfect score. Here that counts as not
-  paying. A stray would have to cost more to bring it down.
+- How little should mashing and standing still earn (rule 7)? Here they only have to earn less than a
+  clean dance. Fast mashing earns next to nothing. But on the first door, D and F in turn every 600 ms,
+  on the bottom plank, get 67% of a perfect score. Hitting every beat from one plank gets up to 83%
+  on the first two doors. It would take less regular tunes, or looser first doors, to bring those down.
 
 ## Rules that must always hold
 1. One key press claims at most one beat, and a press that's in time for a free beat of its foot

@@ -74,4 +74,5 @@ It needs a terminal of at least 80 columns and 24 rows. There's no sound, and no
 - Fairness, on the first six doors. A robot dances each without a miss or a spill, shifting at most one
   plank between beats. Dancing every beat on one plank always spills a mug. Fast mashing of both keys
   earns less than a tenth of the timing score. Steady drumming on one plank, in four patterns and at
-  six paces, earns less than a third of a perfect score.
+  six paces from 130 to 300 ms, earns less than a third of a perfect score. Slower drumming can earn
+  much more: 67% on the first door, and 43% on the second.

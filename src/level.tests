@@ -86,13 +86,10 @@ table feet_for(drumming: Drumming, is_even_turn: Bool) -> List<Foot> {
   :toe_only    | _     => [:toe]
 }
 
-// Slower mashing hits many beats, most of all at the tune's own pace, and starting on its first
-// beat.
-test "drumming steadily on any one plank scores less than a third of a perfect dance" {
-  var dance = start(each(1..=6)), is_even_turn = true
-  drumming = each(Drumming.all)
-  period = each(130ms, 200ms, 230ms, 260ms, 280ms, 300ms)
-  move_to(edit dance, each(0..plank_count))
+// What drumming on one plank scores, from the first beat on, as a percentage of a perfect dance.
+fn percent_for(number: Int, plank: Plank, drumming: Drumming, period: Duration) -> Int {
+  var dance = start(number), is_even_turn = true
+  move_to(edit dance, plank)
   dance.advance(dance.tune.beats[0].at)
   while not dance.is_over() {
     for foot in feet_for(drumming, is_even_turn) { dance.strike(foot) }
@@ -100,7 +97,31 @@ test "drumming steadily on any one plank scores less than a third of a perfect d
     is_even_turn = not is_even_turn
   }
 
-  expect 3 * dance.score() < 100 * dance.tune.beats.size * 6
+  dance.score() / (dance.tune.beats.size * 6)
+}
+
+test "drumming every 130 to 300 ms on any one plank scores less than a third of a perfect dance" {
+  period = each(130ms, 200ms, 230ms, 260ms, 280ms, 300ms)
+  expect percent_for(each(1..=6), each(0..plank_count), each(Drumming.all), period) < 33
+}
+
+// In the first tunes most beats fall on every second slot, so that pace makes few strays. NOTES.md
+// asks the owner whether these figures are too high.
+test "drumming on every second slot scores up to 67% on the first door, and less on the others" {
+  (number, period, best) = each(
+    (1, 600ms, 67),
+    (2, 560ms, 43),
+    (3, 520ms, 30),
+    (4, 460ms, 14),
+    (5, 460ms, 24),
+    (6, 400ms, 26),
+  )
+
+  percents = Drumming.all.flat_map(drumming => {
+    List.filled_by(plank_count, plank => percent_for(number, plank, drumming, period))
+  })
+
+  expect percents.max() == best
 }
 
 test "every mug can be rocked back, and no two planks are braced twice" {
