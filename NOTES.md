@@ -9,6 +9,14 @@
   clean dance. Fast mashing earns next to nothing. But on the first door, D and F in turn every 600 ms,
   on the bottom plank, get 67% of a perfect score. Hitting every beat from one plank gets up to 83%
   on the first two doors. It would take less regular tunes, or looser first doors, to bring those down.
+- Should the dance pause by itself after a stop? Here it carries on at once after Ctrl-Z and `fg`. If the
+  terminal freezes, or the program is stopped by `kill`, the tune plays on, and presses that were in
+  time are read late and count as strays. Pausing after any long gap between frames would limit that.
+- Should a late press claim the nearest beat, or the oldest that's still open? Here it's the nearest,
+  so in a quick run for one foot it can take the next beat, and leave the next press a stray. Being
+  140 ms late throughout the third tune earns 1,460, where the oldest would give 2,160.
+- Should the doors stop getting looser? They don't, so from door 22 on, one heel spills a mug from
+  where it starts.
 
 ## Rules that must always hold
 1. One key press claims at most one beat, and a press that's in time for a free beat of its foot
@@ -31,6 +39,7 @@
 - A tune begins with 3 seconds that have no beats. Steps in that time are strays, and jolt the door.
 - A jolt crosses only one brace.
 - The dancer stands aside for a mug in the middle of the plank. That's only drawn, and changes no hop.
+  Either of them can cover part of a brace, but the arrows always show.
 - The tune plays to its end even if every mug has fallen, and the next door is offered whatever the score.
 - There's no last door. After the sixth, the Great Barn Door comes back looser each time, and the six
   tunes come round again. Those doors may be impossible to dance cleanly.
