@@ -1,11 +1,21 @@
 import ./mugs { Mugs }
 
+// Lets the game run up to this reading of the clock, with a frame every half second.
+fn App.run_until(edit self, clock: Duration) {
+  while @clock < clock { @tick(min(@clock + 500ms, clock)) }
+}
+
+fn App.run_and_apply(edit self, command: Command, clock: Duration) {
+  @run_until(clock)
+  @apply(command, clock)
+}
+
 // The first tune has been played through, with its first beat hit and nothing else.
 fn finished_app() -> App {
   var app = App.new()
   app.apply(:start_or_pause, 10s)
-  app.apply(:strike(:heel), 13s)
-  app.tick(1m)
+  app.run_and_apply(:strike(:heel), 13s)
+  app.run_until(1m)
   app
 }
 
@@ -32,7 +42,7 @@ test "the same door can be tried again" {
   var app = finished_app()
   app.apply(:retry, 2m)
   app.apply(:start_or_pause, 3m)
-  app.apply(:strike(:heel), 3m + 3s)
+  app.run_and_apply(:strike(:heel), 3m + 3s)
   expect app.level.number == 1 and app.dance.score() == 600
 }
 
@@ -40,27 +50,28 @@ test "a door can't be skipped" {
   var app = App.new()
   app.apply(:next_door, 0s)
   app.apply(:start_or_pause, 1s)
-  app.apply(:next_door, 2s)
+  app.run_and_apply(:next_door, 2s)
   expect app.level.number == 1
 }
 
 test "a key that comes after the end, but before the next frame, does nothing" {
   var app = App.new()
   app.apply(:start_or_pause, 0s)
-  app.apply(:strike(:heel), 1m)
+  app.run_until(app.dance.tune.length + 150ms)
+  app.apply(:strike(:heel), app.dance.tune.length + 151ms)
   expect app.phase is :finished and app.dance.mugs == Mugs.new()
 }
 
 test "a pause stops the tune, the dancer and the mugs" {
   var app = App.new()
   app.apply(:start_or_pause, 0s)
-  app.apply(:start_or_pause, 2s)
+  app.run_and_apply(:start_or_pause, 2s)
   before = app.dance
   app.apply(:strike(:heel), 3s)
   app.apply(:shift(:up), 4s)
   app.apply(:start_or_pause, 1h)
   expect app.dance == before
-  app.apply(:strike(:heel), 1h + 1s)
+  app.run_and_apply(:strike(:heel), 1h + 1s)
   expect app.dance.score() == 600
 }
 
@@ -91,7 +102,7 @@ test "each door leads to a looser one, well past the sixth" {
   for number in 1..=14 {
     looseness = app.dance.door.looseness
     app.apply(:start_or_pause, 1m * number)
-    app.apply(:next_door, 1m * (number + 1))
+    app.run_and_apply(:next_door, 1m * (number + 1))
     expect app.level.number == number + 1 and app.dance.door.looseness > looseness
   }
 }
@@ -100,10 +111,10 @@ test "with every mug down, the tune plays to its end, and then there's a looser 
   number = each(1, 2, 6, 7)
   var app = app_with_no_mugs(number)
   first = app.dance.tune.beats[0]
-  app.apply(:strike(first.foot), first.at)
+  app.run_and_apply(:strike(first.foot), first.at)
   expect app.dance.card.timing_score == 100 and app.dance.score() == 0
 
-  app.tick(app.dance.tune.length + 150ms)
+  app.run_until(app.dance.tune.length + 150ms)
   expect app.phase is :dancing
   app.tick(app.dance.tune.length + 151ms)
   expect app.phase is :finished
@@ -115,16 +126,16 @@ test "with every mug down, the tune plays to its end, and then there's a looser 
 test "a retry keeps the door that's out, from a pause or after the tune" {
   level = Level { number: each(2, 6, 7) }
   var app = app_with_no_mugs(level.number)
-  app.apply(:start_or_pause, each(1s, 1m))
+  app.run_and_apply(:start_or_pause, each(1s, 1m))
   app.apply(:retry, 2m)
   expect app == App.new(level)
 }
 
 test "a dance that's under way can't be started again, or left for the next door from a pause" {
   var app = app_with_no_mugs(2)
-  app.apply(:retry, 1s)
+  app.run_and_apply(:retry, 1s)
   expect app.phase is :dancing and app.dance.now == 1s
-  app.apply(:start_or_pause, 2s)
+  app.run_and_apply(:start_or_pause, 2s)
   app.apply(:next_door, 1m)
   expect app.phase is :paused and app.level.number == 2
 }

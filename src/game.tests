@@ -3,7 +3,7 @@
 import ./app { Phase }
 import ./door { Foot }
 import ./level { Level }
-import ./view { Game }
+import ./view { Game, frame_gaps }
 
 type Model {
   door: Int,
@@ -72,7 +72,7 @@ fn Model.walk(edit self, plank: Int, hop: Int) {
 fn play_both(edit game: Game, edit model: Model, keys: Str, then_wait: Duration = 0s) {
   game.play(keys, then_wait)
   for key in keys.chars { model.press(key) }
-  model.wait(then_wait)
+  for gap in frame_gaps(then_wait) { model.wait(gap) }
 
   dance = game.app.dance
   insets =

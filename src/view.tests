@@ -13,11 +13,27 @@ pub fn Game.screen(edit self) -> Text {
   @session.render((edit provider) => with ui.View = edit provider { show(edit app) }).text()
 }
 
-// Types the keys, and then lets time pass.
+// Cuts a wait into the gaps between frames. To keep the tests quick, those are nearly half a second
+// long. None is shorter than a frame, unless the whole wait is.
+pub fn frame_gaps(wait: Duration) -> List<Duration> {
+  var gaps = List<Duration>(), left = wait
+  while left > 440ms {
+    gaps.push(400ms)
+    left -= 400ms
+  }
+
+  gaps + [left]
+}
+
+// Types the keys, and then lets time pass with the game running.
 pub fn Game.play(edit self, keys: Str, then_wait: Duration = 0s) {
   @session.send_keys(keys)
   _ = @screen()
-  @session.advance(then_wait)
+  for gap in frame_gaps(then_wait) {
+    @session.advance(gap)
+    if @app.phase is :dancing { _ = @screen() }
+  }
+
   _ = @screen()
 }
 
