@@ -21,6 +21,14 @@ pub type App {
   // **Only time ends the tune,** whatever has become of the mugs or the score.
   claim (@phase is :finished) == (@dance.now > @dance.tune.length + 150ms)
 
+  // **The tune never leaps ahead,** by these methods or by any that's added later.
+  claim every method { @dance.now <= max(old @dance.now + 500ms, 0s) }
+
+// Whether a hold-up has come between the clock's last reading and this one.
+spec fn App.is_held_up(self, clock: Duration) -> Bool {
+  @phase is :dancing and clock - @clock > 500ms
+}
+
 // The dance as it will be at this reading of the clock, if no command comes first.
 spec fn App.dance_at(self, clock: Duration) -> Dance {
   if @phase is :dancing { advanced(@dance, clock - @clock) } else { @dance }
@@ -53,6 +61,9 @@ pub fn App.tick(edit self, clock: Duration) {
   claim @level == old @level and @clock == clock
   claim @phase == (old self).phase_at(clock) and @dance == (old self).dance_at(clock)
 
+  // **A hold-up costs nothing.**
+  claim if (old self).is_held_up(clock) { @phase is :paused and @dance == old @dance }
+
   if @phase is :dancing {
     @dance.advance(clock - @clock)
     if @dance.is_over() { @phase = :finished }
@@ -69,6 +80,9 @@ pub fn App.apply(edit self, command: Command, clock: Duration) {
 
   // **There's always a looser door** once the tune has ended, on any door and with any result.
   claim if moves_on { @dance.door.looseness > old @dance.door.looseness }
+
+  // **A hold-up costs nothing,** even if a key that was waiting comes before the next frame.
+  claim if (old self).is_held_up(clock) { @phase is :paused and @dance == old @dance }
 
   // Nothing else changes the door, so none is skipped and a retry keeps the one that's out.
   claim @level.number == old @level.number + if moves_on { 1 } else { 0 }

@@ -14,17 +14,29 @@ type Model {
   insets: List<Int?> = [192, 192, 192, 192, 192, 192],
   claimed: Set<Int> = Set(),
   timing: Int = 0,
+  // How much longer keys are dropped for, after a hold-up.
+  deaf_for: Duration = 0s,
 }
 
 fn Model.level(self) -> Level { Level { number: @door } }
 
 fn Model.wait(edit self, time: Duration) {
+  @deaf_for -= time
   if @phase is not :dancing { return }
   @now += time
   if @now > @level().tune().length + 150ms { @phase = :finished }
 }
 
+fn Model.stop_for(edit self, time: Duration) {
+  if @phase is :dancing and time > 500ms {
+    (@phase, @deaf_for) = (:paused, 250ms)
+  } else {
+    @wait(time)
+  }
+}
+
 fn Model.press(edit self, key: Char) {
+  if @deaf_for > 0s { return }
   match (@phase, key) {
     (:ready | :dancing, 'k') => @plank = max(@plank - 1, 0)
     (:ready | :dancing, 'j') => @plank = min(@plank + 1, 5)
@@ -73,7 +85,18 @@ fn play_both(edit game: Game, edit model: Model, keys: Str, then_wait: Duration 
   game.play(keys, then_wait)
   for key in keys.chars { model.press(key) }
   for gap in frame_gaps(then_wait) { model.wait(gap) }
+  expect_agreement(edit game, model)
+}
 
+// Stops the game and the model while the keys are typed, and checks that they agree afterward.
+fn stop_both(edit game: Game, edit model: Model, time: Duration, keys: Str = "") {
+  game.stop_for(time, keys)
+  model.stop_for(time)
+  for key in keys.chars { model.press(key) }
+  expect_agreement(edit game, model)
+}
+
+fn expect_agreement(edit game: Game, model: Model) {
   dance = game.app.dance
   insets =
     dance.mugs.by_plank.map(mug => if mug is :standing(inset) { some(Int(inset)) } else { none })
@@ -112,11 +135,12 @@ table Press | keys: Str {
 
 // A wait is at least a frame long, so that the screen has caught up by its end.
 type WaitMs = Int where 20 <= it <= 700
-type Move = press(Press) | wait(WaitMs) | sit_out
+type StopMs = Int where 20 <= it <= 1000
+type Move = press(Press) | wait(WaitMs) | sit_out | stop(StopMs, Press?) | long_stop(Press?)
 type Moves = List<Move> where it.size <= 30
 type StartingDoor = Int where 1 <= it <= 14
 
-test "any keys and waits, from any door, agree with the model" (door: StartingDoor, moves: Moves) {
+test "any keys, waits and stops, on any door, match the model" (door: StartingDoor, moves: Moves) {
   var game = Game(door: door), model = Model { door }
   play_both(edit game, edit model, " ", 2900ms)
   for move in moves {
@@ -124,8 +148,20 @@ test "any keys and waits, from any door, agree with the model" (door: StartingDo
       :press(press) => play_both(edit game, edit model, press.keys)
       :wait(ms) => play_both(edit game, edit model, "", Duration.from_ms(ms))
       :sit_out => play_both(edit game, edit model, "", 1m)
+      :stop(ms, press) =>
+        stop_both(edit game, edit model, Duration.from_ms(ms), press?.keys else "")
+      :long_stop(press) => stop_both(edit game, edit model, 1m, press?.keys else "")
     }
   }
+}
+
+test "in any phase, a stop on either side of each limit matches the model" {
+  var game = Game(), model = Model { door: 1 }
+  (keys, wait) = each(("", 0s), (" ", 3s), (" d ", 1s), (" ", 1m))
+  play_both(edit game, edit model, keys, wait)
+  stop_both(edit game, edit model, each(500ms, 500ms + 1us, 1m))
+  play_both(edit game, edit model, "", each(0s, 250ms - 1us, 250ms))
+  play_both(edit game, edit model, each(Press.all).keys, 100ms)
 }
 
 test "an evening of eight doors, each paused, started again and then played out" {

@@ -37,6 +37,12 @@ pub fn Game.play(edit self, keys: Str, then_wait: Duration = 0s) {
   _ = @screen()
 }
 
+// Lets time pass without running the game, and then brings it back with these keys waiting.
+pub fn Game.stop_for(edit self, time: Duration, typed_meanwhile: Str = "") {
+  @session.advance(time)
+  @play(typed_meanwhile)
+}
+
 test "D is the heel and F is the toe, with or without Caps Lock" {
   (heel, toe) = each(("d", "f"), ("D", "F"))
   var game = Game()
