@@ -9,9 +9,6 @@
   clean dance. Fast mashing earns next to nothing. But on the first door, D and F in turn every 600 ms,
   on the bottom plank, get 67% of a perfect score. Hitting every beat from one plank gets up to 83%
   on the first two doors. It would take less regular tunes, or looser first doors, to bring those down.
-- Should the dance pause by itself after a stop? Here it carries on at once after Ctrl-Z and `fg`. If the
-  terminal freezes, or the program is stopped by `kill`, the tune plays on, and presses that were in
-  time are read late and count as strays. Pausing after any long gap between frames would limit that.
 - Should a late press claim the nearest beat, or the oldest that's still open? Here it's the nearest,
   so in a quick run for one foot it can take the next beat, and leave the next press a stray. Being
   140 ms late throughout the third tune earns 1,460, where the oldest would give 2,160.
@@ -31,6 +28,7 @@
 6. When the tune ends, there's always a looser door to try.
 7. The game is fair: each of the first six doors can be danced without a miss or a spill, and
    neither standing still nor mashing the keys pays.
+8. A hold-up never costs me a beat, a point or a mug.
 
 ## Other rules
 - A press claims the nearest free beat of its own foot, and the earlier of two that are equally near.

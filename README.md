@@ -29,11 +29,20 @@ It needs a terminal of at least 80 columns and 24 rows. There's no sound, and no
   claims no beat costs 20, and still jolts the door. A missed beat costs nothing and jolts nothing.
 - Your score is those points times the mugs still standing.
 
+## Hold-ups
+A hold-up is more than half a second of a dance in which the game doesn't get to run.
+- The game comes back paused, with the tune, the score, the mugs and the dancer just as they were when
+  it last ran. Space carries on, and R starts again.
+- For a quarter of a second after it comes back, only Q, Ctrl-C and Ctrl-Z do anything. So whatever else
+  you typed meanwhile is dropped.
+- A gap of half a second or less counts as time in the tune, and a press in such a gap is judged late.
+
 ## What's proved
 - **Keys.** While there's room to show the game, a key that has a command gives it once, at the time
   when the key is read. Any other key gives none. A command is at most one strike or shift, a strike
   counts only during the dance, and a frame never strikes, shifts or starts a dance by itself. Nothing
-  but a key or a frame gives a command.
+  but a key or a frame gives a command. A command is dropped only in the quarter of a second after a
+  hold-up.
 - **Beats.** A strike claims at most one beat, and a claimed beat is never claimed or graded again.
   Until the tune ends, a strike claims a beat exactly when a free one for that foot is within 150 ms.
   It claims the nearest, or the first in the tune if two are equally near.
@@ -45,9 +54,12 @@ It needs a terminal of at least 80 columns and 24 rows. There's no sound, and no
 - **The score.** A beat earns the points that are given above, and a stray costs 20, or all that's left
   if that's less. The timing score is never negative or more than the claimed beats are worth. The
   score is that times the mugs standing, so for the same timing, fewer mugs never score more.
-- **Time.** The tune moves by just as much as the clock does during the dance, and stands still at any
-  other time. It ends exactly when more than its length and 150 ms have been played, even if no mug is
-  left.
+- **Time.** The tune moves by just as much as the clock does during the dance, apart from hold-ups, and
+  stands still at any other time. It ends exactly when more than its length and 150 ms have been played,
+  even if no mug is left.
+- **Hold-ups.** If more than half a second passes between two readings of the clock in a dance, it's
+  paused just as it was at the first, even if the tune would have ended. No command changes it for the
+  next quarter of a second. A gap at any other time changes nothing.
 - **Doors.** After the tune, the command for the next door always brings it, on any door and with any
   score. On that door, every step throws the struck plank's mug further. No other command changes the
   door, and a retry begins the same one afresh.

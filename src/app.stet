@@ -4,6 +4,12 @@ import ./dance { Dance, Direction }
 import ./door { Foot }
 import ./level { Level }
 
+// A longer gap in a dance, in which the game doesn't get to run, is a hold-up.
+const longest_gap = 500ms
+
+// After a hold-up, commands are dropped for this long, since their keys may have been waiting.
+const deaf_time = 250ms
+
 pub type Phase = ready | dancing | paused | finished
 
 pub type Command = shift(Direction) | strike(Foot) | start_or_pause | retry | next_door
@@ -14,6 +20,8 @@ pub type App {
   pub readonly phase: Phase = :ready,
   // The clock's last reading.
   clock: Duration = 0s,
+  // Its reading when the game last came back from a hold-up.
+  back_at: Duration? = none,
 }
   // The dance is always on the door that's out, and to its tune.
   claim @dance.door == @level.door() and @dance.tune == @level.tune()
@@ -31,12 +39,19 @@ spec fn App.is_held_up(self, clock: Duration) -> Bool {
 
 // The dance as it will be at this reading of the clock, if no command comes first.
 spec fn App.dance_at(self, clock: Duration) -> Dance {
-  if @phase is :dancing { advanced(@dance, clock - @clock) } else { @dance }
+  is_playing = @phase is :dancing and not @is_held_up(clock)
+  if is_playing { advanced(@dance, clock - @clock) } else { @dance }
 }
 
 // The phase that a command meets if it comes at this reading of the clock.
 spec fn App.phase_at(self, clock: Duration) -> Phase {
+  if @is_held_up(clock) { return :paused }
   if @dance_at(clock).now > @dance.tune.length + 150ms { :finished } else { @phase }
+}
+
+// Whether a command at this reading comes within a quarter of a second of the end of a hold-up.
+spec fn App.is_deaf_at(self, clock: Duration) -> Bool {
+  @is_held_up(clock) or (@phase is :paused and @back_at is some(back) and clock - back < 250ms)
 }
 
 // The dance after one command, in this phase. Only a shift or a strike does anything to it.
@@ -50,7 +65,7 @@ spec fn dance_after(dance: Dance, command: Command, phase: Phase) -> Dance {
 }
 
 pub fn App.new(level: Level = Level { number: 1 }) -> App {
-  claim result.level == level and result.phase is :ready
+  claim result.level == level and result.phase is :ready and result.back_at is none
   claim result.dance == Dance.new(level.door(), level.tune())
 
   App { level, dance: Dance.new(level.door(), level.tune()) }
@@ -63,8 +78,11 @@ pub fn App.tick(edit self, clock: Duration) {
 
   // **A hold-up costs nothing.**
   claim if (old self).is_held_up(clock) { @phase is :paused and @dance == old @dance }
+  claim @back_at == if (old self).is_held_up(clock) { some(clock) } else { old @back_at }
 
-  if @phase is :dancing {
+  if @phase is :dancing and clock - @clock > longest_gap {
+    (@phase, @back_at) = (:paused, clock)
+  } else if @phase is :dancing {
     @dance.advance(clock - @clock)
     if @dance.is_over() { @phase = :finished }
   }
@@ -75,8 +93,9 @@ pub fn App.tick(edit self, clock: Duration) {
 // A command is judged at its own time, and not at that of the last frame.
 pub fn App.apply(edit self, command: Command, clock: Duration) {
   spec phase = (old self).phase_at(clock)
+  spec is_dropped = (old self).is_deaf_at(clock)
   spec moves_on = command is :next_door and phase is :finished
-  spec starts_again = command is :retry and phase is :paused | :finished
+  spec starts_again = command is :retry and phase is :paused | :finished and not is_dropped
 
   // **There's always a looser door** once the tune has ended, on any door and with any result.
   claim if moves_on { @dance.door.looseness > old @dance.door.looseness }
@@ -89,20 +108,26 @@ pub fn App.apply(edit self, command: Command, clock: Duration) {
 
   // Either of those begins afresh. Otherwise **one command is at most one step,** at its own time.
   claim if moves_on or starts_again {
-    @phase is :ready and @dance == Dance.new(@level.door(), @level.tune())
+    @phase is :ready and @dance == Dance.new(@level.door(), @level.tune()) and @back_at is none
   } else {
     @dance == dance_after((old self).dance_at(clock), command, phase) and @clock == clock
   }
 
+  // Only a hold-up starts the time in which commands are dropped, and a command doesn't prolong it.
+  claim if not (moves_on or starts_again) {
+    @back_at == if (old self).is_held_up(clock) { some(clock) } else { old @back_at }
+  }
+
   claim if not (moves_on or starts_again) {
     @phase == match (command, phase) {
-      (:start_or_pause, :ready | :paused) => :dancing
+      (:start_or_pause, :ready | :paused) if not is_dropped => :dancing
       (:start_or_pause, :dancing) => :paused
       else => phase
     }
   }
 
   @tick(clock)
+  if @phase is :paused and @back_at is some(back) and clock - back < deaf_time { return }
   match (command, @phase) {
     (:shift(direction), :ready | :dancing) => @dance.shift(direction)
     (:strike(foot), :dancing) => @dance.strike(foot)
