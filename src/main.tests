@@ -65,15 +65,17 @@ test "it says so if there's no terminal" {
 
 // A fake terminal can't stop the program, which carries on by itself if no SIGCONT comes within a
 // second. So this suspension is short, and test/run.stet tries a real one.
-test "time spent suspended by Ctrl-Z doesn't count" {
+test "Ctrl-Z pauses the dance, however soon it's brought back" {
   run_as_written()
   Stdin.after(1s, " ")
   Stdin.after(2s, "\x1a")
-  Signals.after(2900ms, :cont)
+  Signals.after(2200ms, :cont)
+  Stdin.after(2440ms, each("", " ", "r"))
+  Stdin.after(3200ms, " ")
 
   // The first beat is 3 s into the tune, of which 1 s had been played.
-  Stdin.after(4900ms, "d")
-  Stdin.after(5s, "q")
+  Stdin.after(5200ms, "d")
+  Stdin.after(5300ms, "q")
   expect main() == 0 and Terminal.set_input_mode(mode: :stopped) called
-  expect last_screen().contains("timing 100 × 6 mugs")
+  expect Stdout.out.contains("Paused") and last_screen().contains("timing 100 × 6 mugs")
 }

@@ -58,10 +58,13 @@ fn suspend_and_resume(terminal: net.Conn) {
   // Three flags of the bunting would fade in this time, if it counted.
   _ = tasks.sleep(5s)
   terminal.add("\n".bytes)
-  wait_for(terminal, edit screen, "D heel")
-  terminal.add(" ".bytes)
   wait_for(terminal, edit screen, "Paused")
   if screen.frame(0).text().count("▽") >= 3 { panic("the tune played on while it was suspended") }
+
+  // Keys are dropped for the first quarter of a second.
+  _ = tasks.sleep(1s)
+  terminal.add(" ".bytes)
+  wait_for(terminal, edit screen, "D heel")
 }
 
 fn main() {
