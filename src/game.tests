@@ -36,6 +36,7 @@ fn Model.stop_for(edit self, time: Duration) {
 }
 
 fn Model.press(edit self, key: Char) {
+  if key == '\x1a' and @phase is :dancing { (@phase, @deaf_for) = (:paused, 250ms) }
   if @deaf_for > 0s { return }
   match (@phase, key) {
     (:ready | :dancing, 'k') => @plank = max(@plank - 1, 0)
@@ -131,6 +132,7 @@ table Press | keys: Str {
   down      | "j"
   retry     | "r"
   enter     | "\r"
+  ctrl_z    | "\x1a"
 }
 
 // A wait is at least a frame long, so that the screen has caught up by its end.

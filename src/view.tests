@@ -281,6 +281,16 @@ test "holding Space in a window that's too small doesn't play the tune" {
   expect game.app.dance.now == 1s
 }
 
+test "Ctrl-Z in a dance is a hold-up, even if the window has just become too small" {
+  var game = game_in(:dancing)
+  before = game.app.dance
+  game.session.resize((79, 24))
+  game.play("\x1a")
+  game.session.resize((80, 24))
+  game.play(each("", " ", "r", "d", "j"), 1s)
+  expect game.app.phase is :paused and game.app.dance == before
+}
+
 test "a result isn't thrown away while the window is too small to show it" {
   var game = game_in(:finished)
   game.session.resize((79, 24))
