@@ -43,6 +43,6 @@
   tunes come round again. Those doors may be impossible to dance cleanly.
 - A window that's too small pauses the dance at the next frame, which is within 20 ms. No key but Q,
   Ctrl-C and Ctrl-Z does anything until there's room again.
-- Time spent suspended by Ctrl-Z doesn't count.
+- Time spent suspended by Ctrl-Z doesn't count, even toward the quarter of a second after a hold-up.
 - A terminal can't tell a held key from repeated presses, so each repeat is a step.
 - Q exits with 0, Ctrl-C with 130, and having no terminal with 1.

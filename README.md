@@ -30,7 +30,8 @@ It needs a terminal of at least 80 columns and 24 rows. There's no sound, and no
 - Your score is those points times the mugs still standing.
 
 ## Hold-ups
-A hold-up is more than half a second of a dance in which the game doesn't get to run.
+A hold-up is more than half a second of a dance in which the game doesn't get to run. Ctrl-Z during
+a dance is always one, however short.
 - The game comes back paused, with the tune, the score, the mugs and the dancer just as they were when
   it last ran. Space carries on, and R starts again.
 - For a quarter of a second after it comes back, only Q, Ctrl-C and Ctrl-Z do anything. So whatever else
@@ -58,8 +59,9 @@ A hold-up is more than half a second of a dance in which the game doesn't get to
   stands still at any other time. It ends exactly when more than its length and 150 ms have been played,
   even if no mug is left.
 - **Hold-ups.** If more than half a second passes between two readings of the clock in a dance, it's
-  paused just as it was at the first, even if the tune would have ended. No command changes it for the
-  next quarter of a second. A gap at any other time changes nothing.
+  paused just as it was at the first, even if the tune would have ended. Ctrl-Z in a dance pauses it
+  too, at the time when the key is read. After either, no command changes it for a quarter of a second
+  by that clock. A gap or a Ctrl-Z at any other time changes nothing.
 - **Doors.** After the tune, the command for the next door always brings it, on any door and with any
   score. On that door, every step throws the struck plank's mug further. No other command changes the
   door, and a retry begins the same one afresh.

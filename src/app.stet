@@ -90,6 +90,19 @@ pub fn App.tick(edit self, clock: Duration) {
   @clock = clock
 }
 
+// The program is about to be suspended. That's a hold-up if it comes in a dance, however short it
+// is. The clock stands still meanwhile, so this is also its reading when the game comes back.
+pub fn App.suspend(edit self, clock: Duration) {
+  spec phase = (old self).phase_at(clock)
+  claim @level == old @level and @clock == clock and @dance == (old self).dance_at(clock)
+  claim @phase == if phase is :dancing { :paused } else { phase }
+  claim @back_at
+    == if phase is :dancing or (old self).is_held_up(clock) { some(clock) } else { old @back_at }
+
+  @tick(clock)
+  if @phase is :dancing { (@phase, @back_at) = (:paused, clock) }
+}
+
 // A command is judged at its own time, and not at that of the last frame.
 pub fn App.apply(edit self, command: Command, clock: Duration) {
   spec phase = (old self).phase_at(clock)

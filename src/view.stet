@@ -18,7 +18,8 @@ pub fn show(edit app: App) {
 
   // Only a key or a frame gives a command or moves the tune along.
   claim never uses App.apply except [handle_keys, handle_frames]
-  claim never uses App.tick except [App.apply, handle_frames]
+  claim never uses App.tick except [App.apply, App.suspend, handle_frames]
+  claim never uses App.suspend except [handle_keys]
 
   ui.with_size((columns, rows) => {
     has_room = columns >= stage_columns and rows >= stage_rows
@@ -34,7 +35,7 @@ pub fn show(edit app: App) {
   })
 }
 
-// Only Q works while there's no room to show the game.
+// Only Q, Ctrl-C and Ctrl-Z work while there's no room to show the game.
 fn handle_keys(edit app: App, has_room: Bool) {
   ui.intercept_keys(event => {
     // **One key, one command,** and it's the one that the key stands for.
@@ -49,6 +50,12 @@ fn handle_keys(edit app: App, has_room: Bool) {
       event is :key(key, :plain) and command_for(key) == command and last ui.elapsed returned clock
     }
 
+    // Ctrl-Z always tells the game that it's being suspended, and no other key does.
+    claim App.suspend.calls.size == if event is :key(:char('z'), :ctrl) { 1 } else { 0 }
+    claim before App.suspend(_, clock) { last ui.elapsed returned clock }
+
+    // It's passed on too, since the library does the suspending.
+    if event is :key(:char('z'), :ctrl) { app.suspend(ui.elapsed()) }
     :key(key, :plain) = event else return false
     if key is :char('q' | 'Q') { ui.quit() }
     if has_room and command_for(key) is some(command) { app.apply(command, ui.elapsed()) }
