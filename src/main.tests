@@ -1,12 +1,14 @@
 // These tests run the real main on a fake terminal. Time is simulated, so waiting takes no time.
 import sockets { FakeSignals }
 import system { FakeEnv, FakeLog, FakeStdin, FakeStdout }
-import unix { FakeTerminal }
+import tasks
+import unix { FakeProcess, FakeTerminal, Process }
 import extra/tui
 import ./level { Level }
 
 with Env = FakeEnv.new(),
   Log = FakeLog.new(),
+  Process = FakeProcess.new(),
   Signals = FakeSignals.new(),
   Stdin = FakeStdin { input: [], stays_open: true },
   Stdout, Console = FakeStdout.new(),
@@ -79,3 +81,69 @@ test "Ctrl-Z pauses the dance, however soon it's brought back" {
   expect main() == 0 and Terminal.set_input_mode(mode: :stopped) called
   expect Stdout.out.contains("Paused") and last_screen().contains("timing 100 × 6 mugs")
 }
+
+// A terminal that takes no output between these two times. As on a real one, a plain write blocks
+// the whole program, and an unbuffered one only makes its own task wait.
+type FreezingOutput { from: MonotonicTime, until: MonotonicTime }
+
+fn FreezingOutput.time_to_thaw(self) -> Duration {
+  now = Clock.monotonic()
+  if @from <= now < @until { @until - now } else { 0s }
+}
+
+FreezingOutput is Stdout {
+  forward flush
+
+  fn write(self, data: [u8]) {
+    if @time_to_thaw() > 0s { Timer.block_core(@time_to_thaw()) }
+    Stdout.write(data)
+  }
+
+  fn write_unbuffered(self, data: [u8], more_ms: Int) -> Stdout.write_unbuffered {
+    if @time_to_thaw() > 0s and tasks.sleep(@time_to_thaw()) is not :woke { return :canceled }
+    Stdout.write_unbuffered(data, more_ms)
+  }
+}
+
+// hold_up.tests has the hold-ups in which the process is stopped.
+type Cause = frozen_terminal | sleeping_machine
+
+// Hits the first two beats, and is held up at 3.7 s with these keys waiting. A second after coming
+// back it presses Space, and then hits the third beat, which has to be half a second away.
+fn expect_no_loss(cause: Cause, time: Duration, waiting_keys: Str) {
+  run_as_written()
+
+  // The test's clock is like the real one, in that it stands still while the machine sleeps.
+  (frozen, asleep) = if cause is :frozen_terminal { (time, 0s) } else { (0s, time) }
+  Stdin.after(1s, " ")
+  Stdin.after(4s, "d")
+  Stdin.after(4600ms, "f")
+  Stdin.after(4800ms, waiting_keys)
+  Stdin.after(5700ms + frozen, " ")
+  Stdin.after(6200ms + frozen, "d")
+  Stdin.after(7100ms + frozen, "q")
+  from = Clock.monotonic() + 4700ms
+  with Stdout = FreezingOutput { from, until: from + frozen } {
+    exit_code = tasks.cancel_when(
+      () => main(),
+      () => {
+        _ = tasks.sleep(4700ms)
+        Process.time_asleep = asleep
+        _ = tasks.sleep(1h)
+      },
+    )
+
+    expect exit_code == 0
+  }
+
+  screen = last_screen()
+  expect Stdout.out.contains("Paused") and screen.contains("timing 300 × 6 mugs")
+  expect screen.lines()[12].contains("<O>")  // The dancer is still on the starting plank.
+  expect screen.contains("Missed")  // Frames have kept coming, so the fourth beat has slipped by.
+}
+
+test "a frozen terminal is a hold-up, which lasts until it thaws" {
+  expect_no_loss(:frozen_terminal, 6s, each("dfdfddfdf", " jdr"))
+}
+
+test "the machine's sleep is a hold-up" { expect_no_loss(:sleeping_machine, 8h, "") }
