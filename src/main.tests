@@ -147,3 +147,13 @@ test "a frozen terminal is a hold-up, which lasts until it thaws" {
 }
 
 test "the machine's sleep is a hold-up" { expect_no_loss(:sleeping_machine, 8h, "") }
+
+const game_keys = [" ", "d", "f", "j", "k", "r", "\r"]
+
+type HoldUpMs = Int where 550 <= it <= 60_000
+type WaitingKey = Int where 0 <= it < game_keys.size
+type WaitingKeys = List<WaitingKey> where it.size <= 10
+
+test "no hold-up costs anything" (cause: Cause, ms: HoldUpMs, keys: WaitingKeys) {
+  expect_no_loss(cause, Duration.from_ms(ms), keys.map(key => game_keys[key]).join(""))
+}
