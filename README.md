@@ -30,13 +30,15 @@ It needs a terminal of at least 80 columns and 24 rows. There's no sound, and no
 - Your score is those points times the mugs still standing.
 
 ## Hold-ups
-A hold-up is more than half a second of a dance in which the game doesn't get to run. Ctrl-Z during
-a dance is always one, however short.
+A hold-up is more than half a second of a dance in which the game doesn't get to run, as when it's
+stopped, the terminal freezes or the machine sleeps. Ctrl-Z during a dance is always one, however short.
 - The game comes back paused, with the tune, the score, the mugs and the dancer just as they were when
   it last ran. Space carries on, and R starts again.
 - For a quarter of a second after it comes back, only Q, Ctrl-C and Ctrl-Z do anything. So whatever else
   you typed meanwhile is dropped.
 - A gap of half a second or less counts as time in the tune, and a press in such a gap is judged late.
+- A frozen terminal holds the game up only once it refuses the game's output. Until its buffers are
+  full, the game can't tell, and the tune plays on.
 
 ## What's proved
 - **Keys.** While there's room to show the game, a key that has a command gives it once, at the time
@@ -68,8 +70,8 @@ a dance is always one, however short.
 
 ## Where the proofs stop
 - They begin at a decoded key and a reading of the clock. They take on trust that the terminal library
-  hands over each key once, and that its clock is right. A key that's read late, as when the terminal
-  has frozen, is judged late.
+  hands over each key once, and that its clock is right. They don't show that a stop, a frozen terminal or
+  sleep leaves a gap in that clock, or that the keys that were waiting are read straight after it.
 - They end at the game's state, and say nothing about what's drawn.
 - They take each door's braces and each tune's beats and length as given.
 - They cover the calls that return. Overflow and indexes are checked at run time.
@@ -78,8 +80,9 @@ a dance is always one, however short.
 - Which key gives which command, quitting, and the exit codes.
 - That frames keep the tune moving, and that a window that's too small pauses it and leaves the game
   as it was.
-- That time spent suspended by Ctrl-Z doesn't count. This is tried on a fake terminal, and on the
-  built program under a shell.
+- That each cause of a hold-up pauses the dance and drops the waiting keys, and that time spent suspended
+  by Ctrl-Z doesn't count. A stop, a frozen terminal and sleep are simulated. Ctrl-Z is tried on a fake
+  terminal, and on the built program under a shell.
 - The screen. The door's number, the score and the count of mugs are compared with a plain model of
   the whole game, starting from any of the first 14 doors. The braces, arrows, warnings and puddles are
   checked on the first six. That the dancer and the mugs never hide each other is checked on doors 1,
