@@ -166,6 +166,15 @@ test "in any phase, a stop on either side of each limit matches the model" {
   play_both(edit game, edit model, each(Press.all).keys, 100ms)
 }
 
+test "Space carries on after a Ctrl-Z that was typed during a stop" {
+  var game = Game(), model = Model { door: 1 }
+  play_both(edit game, edit model, " ", 2900ms)
+  stop_both(edit game, edit model, 1m, "\x1a")
+  play_both(edit game, edit model, "", 1s)
+  play_both(edit game, edit model, " ", 100ms)
+  expect game.app.phase is :dancing and game.app.dance.now == 3s
+}
+
 test "an evening of eight doors, each paused, started again and then played out" {
   var game = Game(), model = Model { door: 1 }
   for _ in 0..8 {

@@ -13,6 +13,19 @@ pub fn Game.screen(edit self) -> Text {
   @session.render((edit provider) => with ui.View = edit provider { show(edit app) }).text()
 }
 
+// A Session takes no more keys after Ctrl-Z. So `fg` is a new one, with the same size and clock.
+fn Game.bring_back(edit self) {
+  var elapsed = 0s
+  edit app = @app
+  frame = @session.render((edit provider) => with ui.View = edit provider {
+    elapsed = ui.elapsed()
+    show(edit app)
+  })
+
+  @session = ui.Session.new((frame.columns, frame.rows))
+  @session.advance(elapsed)
+}
+
 // Cuts a wait into the gaps between frames. To keep the tests quick, those are nearly half a second
 // long. None is shorter than a frame, unless the whole wait is.
 pub fn frame_gaps(wait: Duration) -> List<Duration> {
@@ -28,6 +41,7 @@ pub fn frame_gaps(wait: Duration) -> List<Duration> {
 // Types the keys, and then lets time pass with the game running.
 pub fn Game.play(edit self, keys: Str, then_wait: Duration = 0s) {
   @session.send_keys(keys)
+  if keys.contains("\x1a") { @bring_back() }
   _ = @screen()
   for gap in frame_gaps(then_wait) {
     @session.advance(gap)
