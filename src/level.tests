@@ -56,6 +56,27 @@ test "each named door can be danced cleanly, shifting at most one plank between 
   expect dance.score() == 100 * beats.size * 6
 }
 
+// Hits every beat, on each of these planks in turn and then round again.
+fn danced_on(number: Int, planks: [Plank]) -> Dance {
+  var dance = start(number)
+  for index, beat in copy dance.tune.beats {
+    move_to(edit dance, planks[index % planks.size])
+    hit(edit dance, beat)
+  }
+
+  dance
+}
+
+const sweep: List<Plank> = [2, 3, 4, 5, 4, 3, 2, 1, 0, 1]
+
+test "on the first two doors, standing on any one plank leaves four mugs at most" {
+  expect danced_on(each(1, 2), [each(0..plank_count)]).mugs.standing_count() <= 4
+}
+
+test "on the first two doors, a plain sweep leaves at least five mugs" {
+  expect danced_on(each(1, 2), sweep).mugs.standing_count() >= 5
+}
+
 test "standing on one plank spills a mug, and at least two from the third door on" {
   number = each(1..=6)
   var dance = start(number)
