@@ -69,20 +69,16 @@ fn danced_on(number: Int, planks: [Plank]) -> Dance {
 
 const sweep: List<Plank> = [2, 3, 4, 5, 4, 3, 2, 1, 0, 1]
 
-test "on the first two doors, standing on any one plank leaves four mugs at most" {
-  expect danced_on(each(1, 2), [each(0..plank_count)]).mugs.standing_count() <= 4
+test "on the first two doors, a plain sweep leaves at least five mugs, and beats standing still" {
+  number = each(1, 2)
+  swept = danced_on(number, sweep)
+  expect swept.mugs.standing_count() >= 5
+  expect swept.score() > danced_on(number, [each(0..plank_count)]).score()
 }
 
-test "on the first two doors, a plain sweep leaves at least five mugs" {
-  expect danced_on(each(1, 2), sweep).mugs.standing_count() >= 5
-}
-
-test "standing on one plank spills a mug, and at least two from the third door on" {
-  number = each(1..=6)
-  var dance = start(number)
-  move_to(edit dance, each(0..plank_count))
-  for beat in copy dance.tune.beats { hit(edit dance, beat) }
-  expect dance.mugs.standing_count() <= if number < 3 { 5 } else { 4 }
+test "on every named door, standing still costs at least two mugs, and a third of the score" {
+  dance = danced_on(each(1..=6), [each(0..plank_count)])
+  expect dance.mugs.standing_count() <= 4 and dance.score() <= 100 * dance.tune.beats.size * 4
 }
 
 test "mashing both keys earns less than a tenth of the timing score" {
