@@ -26,8 +26,8 @@
 5. My score is my timing score times the mugs still standing. I get no points that my beats didn't
    earn, and for the same timing, fewer mugs never score more.
 6. When the tune ends, there's always a looser door to try.
-7. The game is fair: each of the first six doors can be danced without a miss or a spill, and
-   neither standing still nor mashing the keys pays.
+7. The game is fair: each of the first six doors can be danced without a miss or a spill. On those
+   doors, hitting every beat from one plank costs at least two mugs, and mashing the keys doesn't pay.
 8. A hold-up never costs me a beat, a point or a mug.
 
 ## Other rules
@@ -36,6 +36,8 @@
 - The timing score stops at 0, so a stray leaves no debt.
 - A tune begins with 3 seconds that have no beats. Steps in that time are strays, and jolt the door.
 - A jolt crosses only one brace.
+- On doors 1 and 2, a plain sweep keeps at least five mugs. It begins on the starting plank, and shifts
+  one plank after each beat: down to the bottom, up to the top, and so on.
 - The dancer stands aside for a mug in the middle of the plank. That's only drawn, and changes no hop.
   Either of them can cover part of a brace, but the arrows always show.
 - The tune plays to its end even if every mug has fallen, and the next door is offered whatever the score.

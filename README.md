@@ -89,7 +89,8 @@ stopped, the terminal freezes or the machine sleeps. Ctrl-Z during a dance is al
   6 and 70.
 - Which braces and tune each door has, where the mugs start, and that a tune's beats are in order.
 - Fairness, on the first six doors. A robot dances each without a miss or a spill, shifting at most one
-  plank between beats. Dancing every beat on one plank always spills a mug. Fast mashing of both keys
-  earns less than a tenth of the timing score. Steady drumming on one plank, in four patterns and at
-  six paces from 130 to 300 ms, earns less than a third of a perfect score. Slower drumming can earn
-  much more: 67% on the first door, and 43% on the second.
+  plank between beats. Hitting every beat from one plank always spills at least two mugs, and on the
+  first two doors a plain sweep keeps at least five. Fast mashing of both keys earns less than a tenth
+  of the timing score. Steady drumming on one plank, in four patterns and at six paces from 130 to
+  300 ms, earns less than a third of a perfect score. Slower drumming can earn more: 51% on the first
+  door, and 44% on the second.

@@ -124,10 +124,10 @@ test "drumming every 130 to 300 ms on any one plank scores less than a third of 
 
 // In the first tunes most beats fall on every second slot, so that pace makes few strays. NOTES.md
 // asks the owner whether these figures are too high.
-test "drumming on every second slot scores up to 67% on the first door, and less on the others" {
+test "drumming on every second slot scores up to 51% on the first door, and less on the others" {
   (number, period, best) = each(
-    (1, 600ms, 67),
-    (2, 560ms, 43),
+    (1, 600ms, 51),
+    (2, 560ms, 44),
     (3, 520ms, 30),
     (4, 460ms, 14),
     (5, 460ms, 24),

@@ -44,7 +44,7 @@ test "sweeping across the first door, on every beat, earns the full score" {
 
   Stdin.after(2s + tune.length, "q")
   expect main() == 0
-  expect last_screen().contains("timing 5,800 × 6 mugs = 34,800")
+  expect last_screen().contains("timing 6,700 × 6 mugs = 40,200")
 }
 
 test "Ctrl-C isn't a success" {

@@ -35,10 +35,11 @@ pub const tunes: List<Tune> = [
   Tune.from_bars("Gleaner's Walk", 300ms, """
     H.T.H.T. H.T.H... H.T.H.T. T.T.H... H.T.T.T. H.T.H... H.T.H.T. H.H.H...
     T.T.H.T. T.T.H... H.T.H.T. H.T.H... H.T.T.T. H.T.H.T. H.TTH.T. H.H.H...
+    H.H.H... H.H.H... H.H.H...
     """),
   Tune.from_bars("Cider Press Waltz", 280ms, """
     H.T.T. H.T.T. H.TTT. H..... H.T.T. H.T.H. T.TTT. H..... H.TTT. H.T.T.
-    H.TTT. H...H. H.T.T. H.TTT. H.T.H. H...T. H.TTT. H.T.T. H.H.H. H.....
+    H.TTT. H.H.H. H.T.T. H.TTT. H.T.H. H...T. H.TTT. H.T.T. H.H.H. H.....
     """),
   Tune.from_bars("Mice in the Barley", 260ms, """
     H.TTH.T. H.TTH... H.T.TTH. T.T.H... H.TTH.T. H.TTH.H. T.TTT.T. H.H.H...

@@ -243,7 +243,7 @@ test "the result shows the timing score, multiplied by the mugs, and offers a lo
   game.play("f", 1m)
   screen = game.screen()
   expect screen.contains("timing 160 × 5 mugs = 800")
-  expect screen.contains("1 perfect, 1 good, 0 ragged, 56 missed, 7 stray")
+  expect screen.contains("1 perfect, 1 good, 0 ragged, 65 missed, 7 stray")
   expect screen.contains("Door 2 is looser")
 }
 
@@ -310,7 +310,7 @@ test "a result isn't thrown away while the window is too small to show it" {
   game.session.resize((79, 24))
   game.play(each("\r", "r"))
   game.session.resize((80, 24))
-  expect game.screen().contains("58 missed, 1 stray")
+  expect game.screen().contains("67 missed, 1 stray")
 }
 
 type Action = space | heel | toe | up | down | retry | enter | wait(u8) | sit_out | resize(u8, u8)
