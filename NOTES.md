@@ -1,19 +1,7 @@
 # Notes
 
 ## Open questions
-- In "the step's force, its position and the door's bracing", is "its" the step's or the mug's? The
-  game takes the stricter reading. A hop follows from the foot, the plank that's struck, the plank
-  that the mug is on and the door, and not from how far along its plank the mug has got.
-- Does a step that claims no beat still jolt the door? Here it does, since "each strike jolts".
-- How little should mashing and standing still earn (rule 7)? Here they only have to earn less than a
-  clean dance. Fast mashing earns next to nothing. But on the first door, D and F in turn every 600 ms,
-  on the bottom plank, get 67% of a perfect score. Hitting every beat from one plank gets up to 83%
-  on the first two doors. It would take less regular tunes, or looser first doors, to bring those down.
-- Should a late press claim the nearest beat, or the oldest that's still open? Here it's the nearest,
-  so in a quick run for one foot it can take the next beat, and leave the next press a stray. Being
-  140 ms late throughout the third tune earns 1,460, where the oldest would give 2,160.
-- Should the doors stop getting looser? They don't, so from door 22 on, one heel spills a mug from
-  where it starts.
+None.
 
 ## Rules that must always hold
 1. One key press claims at most one beat, and a press that's in time for a free beat of its foot
@@ -31,8 +19,14 @@
 8. A hold-up never costs me a beat, a point or a mug.
 
 ## Other rules
+- In the spec's "the step's force, its position and the door's bracing", the position is the step's. A
+  hop follows from the foot, the plank that's struck, the plank that the mug is on and the door, and not
+  from how far along its plank the mug has got.
+- A step that claims no beat still jolts the door.
 - A press claims the nearest free beat of its own foot, and the earlier of two that are equally near.
-  A press with the wrong foot is a stray, and leaves the beat free.
+  So in a quick run, a late press can take the next beat. A press with the wrong foot is a stray, and
+  leaves the beat free.
+- Steady drumming that happens to fit the tune counts as dancing, and has no further limit.
 - The timing score stops at 0, so a stray leaves no debt.
 - A tune begins with 3 seconds that have no beats. Steps in that time are strays, and jolt the door.
 - A jolt crosses only one brace.
@@ -41,8 +35,9 @@
 - The dancer stands aside for a mug in the middle of the plank. That's only drawn, and changes no hop.
   Either of them can cover part of a brace, but the arrows always show.
 - The tune plays to its end even if every mug has fallen, and the next door is offered whatever the score.
-- There's no last door. After the sixth, the Great Barn Door comes back looser each time, and the six
-  tunes come round again. Those doors may be impossible to dance cleanly.
+- There's no last door. After the sixth, the Great Barn Door comes back looser each time, without
+  limit, and the six tunes come round again. Those doors may be impossible to dance cleanly, and from
+  door 22 on, one heel spills a mug from where it starts.
 - A window that's too small pauses the dance at the next frame, which is within 20 ms. No key but Q,
   Ctrl-C and Ctrl-Z does anything until there's room again.
 - Time spent suspended by Ctrl-Z doesn't count, even toward the quarter of a second after a hold-up.

@@ -122,8 +122,8 @@ test "drumming every 130 to 300 ms on any one plank scores less than a third of 
   expect percent_for(each(1..=6), each(0..plank_count), each(Drumming.all), period) < 33
 }
 
-// In the first tunes most beats fall on every second slot, so that pace makes few strays. NOTES.md
-// asks the owner whether these figures are too high.
+// In the first tunes most beats fall on every second slot, so that pace makes few strays. That
+// counts as dancing, so these are just the figures that README.md quotes, and not limits.
 test "drumming on every second slot scores up to 51% on the first door, and less on the others" {
   (number, period, best) = each(
     (1, 600ms, 51),
