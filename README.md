@@ -35,7 +35,7 @@ stopped, the terminal freezes or the machine sleeps. Ctrl-Z during a dance is al
 - The game comes back paused, with the tune, the score, the mugs and the dancer just as they were when
   it last ran. Space carries on, and R starts again.
 - For a quarter of a second after it comes back, only Q, Ctrl-C and Ctrl-Z do anything. So whatever else
-  you typed meanwhile is dropped.
+  you typed meanwhile is dropped, unless it's too much to read in that time, which takes thousands of keys.
 - A gap of half a second or less counts as time in the tune, and a press in such a gap is judged late.
 - A frozen terminal holds the game up only once it refuses the game's output. Until its buffers are
   full, the game can't tell, and the tune plays on.
