@@ -17,6 +17,10 @@ None.
 7. The game is fair: each of the first six doors can be danced without a miss or a spill. On those
    doors, hitting every beat from one plank costs at least two mugs, and mashing the keys doesn't pay.
 8. A hold-up never costs me a beat, a point or a mug.
+9. A door's best is the highest score that I really finished on that door. Once saved, it's never
+   lowered or lost.
+10. A door that has opened stays open, and none opens until I've finished the one before it.
+11. A book that's damaged or unreadable is never overwritten.
 
 ## Other rules
 - In the spec's "the step's force, its position and the door's bracing", the position is the step's. A
@@ -42,4 +46,13 @@ None.
   Ctrl-C and Ctrl-Z does anything until there's room again.
 - Time spent suspended by Ctrl-Z doesn't count, even toward the quarter of a second after a hold-up.
 - A terminal can't tell a held key from repeated presses, so each repeat is a step.
+- Q or Ctrl-C just after the end of the tune counts the dance, even if the result hasn't been drawn yet.
+  A hold-up that covers the end of the tune still pauses it, so quitting then leaves no trace.
+- The next ribbon up is the one above this dance's, and not above that of the door's best.
+- Starting the game only reads the book. So a folder that can't be written gets its warning when the
+  first tune ends.
+- A save that works also brings in what the saved book had, from another game or from before it became
+  unreadable. "New best!" has to beat that too.
+- The screen waits while the book is saved, and keys that are typed meanwhile are taken afterward.
+- A book that's empty, cut short, edited by hand or from a newer version counts as damaged.
 - Q exits with 0, Ctrl-C with 130, and having no terminal with 1.
