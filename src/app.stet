@@ -1,5 +1,6 @@
 // The whole game: which door is out, and what the player can do at each point. This module knows
 // nothing about keys or the screen.
+import ./book { Book, is_recorded, loses_nothing }
 import ./dance { Dance, Direction }
 import ./door { Foot }
 import ./level { Level }
@@ -15,6 +16,7 @@ pub type Phase = ready | dancing | paused | finished
 pub type Command = shift(Direction) | strike(Foot) | start_or_pause | retry | next_door
 
 pub type App {
+  pub readonly book: Book,
   pub readonly level: Level,
   pub readonly dance: Dance,
   pub readonly phase: Phase = :ready,
@@ -25,6 +27,15 @@ pub type App {
 }
   // The dance is always on the door that's out, and to its tune.
   claim @dance.door == @level.door() and @dance.tune == @level.tune()
+
+  // **The door that's out is open.**
+  claim @level.number <= @book.bests.size + 1
+
+  // A door whose result is showing has been finished.
+  claim if @phase is :finished { @level.number <= @book.bests.size }
+
+  // **No best is lowered and no door closes,** by these methods or by any that's added later.
+  claim every method { loses_nothing(old @book, @book) }
 
   // **Only time ends the tune,** whatever has become of the mugs or the score.
   claim (@phase is :finished) == (@dance.now > @dance.tune.length + 150ms)
@@ -54,6 +65,19 @@ spec fn App.is_deaf_at(self, clock: Duration) -> Bool {
   @is_held_up(clock) or (@phase is :paused and @back_at is some(back) and clock - back < 250ms)
 }
 
+// Whether the tune ends between the clock's last reading and this one.
+spec fn App.ends_at(self, clock: Duration) -> Bool {
+  @phase is :dancing and @phase_at(clock) is :finished
+}
+
+// **A dance counts the moment its tune ends,** and nothing else does. This says whether `book` is
+// right for this reading of the clock.
+spec fn App.has_book_at(self, clock: Duration, book: Book) -> Bool {
+  if not @ends_at(clock) { return book == @book }
+  standing = @dance.mugs.by_plank.count(mug => mug is not :spilled(_))
+  is_recorded(book, @book, @level.number, @dance.card.timing_score * standing)
+}
+
 // The dance after one command, in this phase. Only a shift or a strike does anything to it.
 spec fn dance_after(dance: Dance, command: Command, phase: Phase) -> Dance {
   if command is :strike(foot) and phase is :dancing { return struck_once(dance, foot) }
@@ -64,16 +88,26 @@ spec fn dance_after(dance: Dance, command: Command, phase: Phase) -> Dance {
   dance
 }
 
-pub fn App.new(level: Level = Level { number: 1 }) -> App {
-  claim result.level == level and result.phase is :ready and result.back_at is none
-  claim result.dance == Dance.new(level.door(), level.tune())
+// The game starts at the welcome of the furthest open door.
+pub fn App.new(book: Book = Book {}) -> App {
+  claim result.book == book and result.level.number == book.bests.size + 1
+  claim result.phase is :ready and result.back_at is none
+  claim result.dance == Dance.new(result.level.door(), result.level.tune())
 
-  App { level, dance: Dance.new(level.door(), level.tune()) }
+  level = book.furthest_open()
+  App { book, level, dance: Dance.new(level.door(), level.tune()) }
+}
+
+// Everything begins afresh but the book.
+fn App.bring_out(edit self, level: Level) {
+  proved require level.number <= @book.bests.size + 1
+
+  self = App { book: @book, level, dance: Dance.new(level.door(), level.tune()) }
 }
 
 // Brings the game up to this reading of the clock. The tune plays only during the dance.
 pub fn App.tick(edit self, clock: Duration) {
-  claim @level == old @level and @clock == clock
+  claim @level == old @level and @clock == clock and (old self).has_book_at(clock, @book)
   claim @phase == (old self).phase_at(clock) and @dance == (old self).dance_at(clock)
 
   // **A hold-up costs nothing.**
@@ -84,7 +118,10 @@ pub fn App.tick(edit self, clock: Duration) {
     (@phase, @back_at) = (:paused, clock)
   } else if @phase is :dancing {
     @dance.advance(clock - @clock)
-    if @dance.is_over() { @phase = :finished }
+    if @dance.is_over() {
+      @phase = :finished
+      @book.record(@level, @dance.score())
+    }
   }
 
   @clock = clock
@@ -95,6 +132,7 @@ pub fn App.tick(edit self, clock: Duration) {
 pub fn App.suspend(edit self, clock: Duration) {
   spec phase = (old self).phase_at(clock)
   claim @level == old @level and @clock == clock and @dance == (old self).dance_at(clock)
+  claim (old self).has_book_at(clock, @book)
   claim @phase == if phase is :dancing { :paused } else { phase }
   claim @back_at
     == if phase is :dancing or (old self).is_held_up(clock) { some(clock) } else { old @back_at }
@@ -115,6 +153,9 @@ pub fn App.apply(edit self, command: Command, clock: Duration) {
 
   // **A hold-up costs nothing,** even if a key that was waiting comes before the next frame.
   claim if (old self).is_held_up(clock) { @phase is :paused and @dance == old @dance }
+
+  // No command changes the book, or keeps a tune that has just ended out of it.
+  claim (old self).has_book_at(clock, @book)
 
   // Nothing else changes the door, so none is skipped and a retry keeps the one that's out.
   claim @level.number == old @level.number + if moves_on { 1 } else { 0 }
@@ -146,8 +187,8 @@ pub fn App.apply(edit self, command: Command, clock: Duration) {
     (:strike(foot), :dancing) => @dance.strike(foot)
     (:start_or_pause, :ready | :paused) => @phase = :dancing
     (:start_or_pause, :dancing) => @phase = :paused
-    (:retry, :paused | :finished) => self = App.new(@level)
-    (:next_door, :finished) => self = App.new(@level.next())
+    (:retry, :paused | :finished) => @bring_out(@level)
+    (:next_door, :finished) => @bring_out(@level.next())
     else => {}
   }
 }

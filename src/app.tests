@@ -10,6 +10,12 @@ fn App.run_and_apply(edit self, command: Command, clock: Duration) {
   @apply(command, clock)
 }
 
+// Every earlier door has been finished with a score of 0.
+pub fn app_on(door: Int) -> App { App.new(Book { bests: List.filled(door - 1, 0) }) }
+
+// Whether everything but the book is as if the game had just started on this door.
+fn App.is_afresh_on(self, door: Int) -> Bool { self == App { ..app_on(door), book: @book } }
+
 // The first tune has been played through, with its first beat hit and nothing else.
 fn finished_app() -> App {
   var app = App.new()
@@ -86,7 +92,7 @@ test "a paused dance can be started again" {
 
 // Starts the tune on this door, and stamps on every plank until no mug is left.
 fn app_with_no_mugs(number: Int) -> App {
-  var app = App.new(Level { number })
+  var app = app_on(number)
   app.apply(:start_or_pause, 0s)
   for _ in 0..2 { app.apply(:shift(:up), 0s) }
   while app.dance.mugs.standing_count() > 0 {
@@ -120,7 +126,7 @@ test "with every mug down, the tune plays to its end, and then there's a looser 
   expect app.phase is :finished
 
   app.apply(:next_door, 1m)
-  expect app == App.new(Level { number: number + 1 })
+  expect app.is_afresh_on(number + 1)
 }
 
 test "a retry keeps the door that's out, from a pause or after the tune" {
@@ -128,7 +134,7 @@ test "a retry keeps the door that's out, from a pause or after the tune" {
   var app = app_with_no_mugs(level.number)
   app.run_and_apply(:start_or_pause, each(1s, 1m))
   app.apply(:retry, 2m)
-  expect app == App.new(level)
+  expect app.is_afresh_on(level.number)
 }
 
 test "a dance that's under way can't be started again, or left for the next door from a pause" {
@@ -138,4 +144,24 @@ test "a dance that's under way can't be started again, or left for the next door
   app.run_and_apply(:start_or_pause, 2s)
   app.apply(:next_door, 1m)
   expect app.phase is :paused and app.level.number == 2
+}
+
+test "a dance counts when its tune ends, even if a command comes before the next frame" {
+  var app = App.new()
+  app.apply(:start_or_pause, 0s)
+  app.run_and_apply(:strike(:heel), 3s)
+  end = app.dance.tune.length + 150ms
+  app.run_until(end)
+  expect app.book == Book {}
+  app.apply(each(Command.next_door, :retry, :start_or_pause, :strike(:toe)), end + 1us)
+  expect app.book.bests == [600]
+}
+
+test "a dance that's started again leaves no trace" {
+  var app = App.new()
+  app.apply(:start_or_pause, 0s)
+  app.run_and_apply(:strike(:heel), 3s)
+  app.run_and_apply(:start_or_pause, app.dance.tune.length + 150ms)
+  app.apply(:retry, 1m)
+  expect app == App.new()
 }

@@ -7,6 +7,8 @@ import ./view { Game, frame_gaps }
 
 type Model {
   door: Int,
+  // The door and the score of every dance that has been finished.
+  results: List<(Int, Int)>,
   phase: Phase = :ready,
   now: Duration = 0s,
   plank: Int = 2,
@@ -18,13 +20,28 @@ type Model {
   deaf_for: Duration = 0s,
 }
 
+fn Model.new(door: Int) -> Model {
+  Model { door, results: List.filled_by(door - 1, i => (i + 1, 0)) }
+}
+
+fn Model.best(self, door: Int) -> Int? {
+  @results.filter(result => result.0 == door).map(result => result.1).max()
+}
+
+fn Model.is_open(self, door: Int) -> Bool { door == 1 or @best(door - 1) is not none }
+
+fn Model.mugs(self) -> Int { @insets.count(inset => inset is not none) }
+
 fn Model.level(self) -> Level { Level { number: @door } }
 
 fn Model.wait(edit self, time: Duration) {
   @deaf_for -= time
   if @phase is not :dancing { return }
   @now += time
-  if @now > @level().tune().length + 150ms { @phase = :finished }
+  if @now > @level().tune().length + 150ms {
+    @phase = :finished
+    @results.push((@door, @timing * @mugs()))
+  }
 }
 
 fn Model.stop_for(edit self, time: Duration) {
@@ -45,8 +62,8 @@ fn Model.press(edit self, key: Char) {
     (:dancing, 'f') => @step(:toe, 4)
     (:ready | :paused, ' ') => @phase = :dancing
     (:dancing, ' ') => @phase = :paused
-    (:paused | :finished, 'r') => self = Model { door: @door }
-    (:finished, '\r') => self = Model { door: @door + 1 }
+    (:paused | :finished, 'r') => self = Model { door: @door, results: @results }
+    (:finished, '\r') => self = Model { door: @door + 1, results: @results }
     else => {}
   }
 }
@@ -103,11 +120,17 @@ fn expect_agreement(edit game: Game, model: Model) {
     dance.mugs.by_plank.map(mug => if mug is :standing(inset) { some(Int(inset)) } else { none })
   expect (game.app.phase, dance.now, dance.plank) == (model.phase, model.now, model.plank)
   expect insets == model.insets
+  book = game.app.book
+  for number in 1..=book.bests.size + 2 {
+    expect book.best(Level { number }) == model.best(number)
+    expect (number <= book.furthest_open().number) == model.is_open(number)
+  }
+
   expect_screen_of(model, game.screen())
 }
 
 fn expect_screen_of(model: Model, screen: Str) {
-  mugs = model.insets.count(inset => inset is not none)
+  mugs = model.mugs()
   tally = "timing {model.timing.with_commas()} × {mugs.with_noun("mug", "mugs")}"
   header = screen.lines()[0].trim()
   expect header.starts_with("Door {model.door}: ") and header.ends_with(tally)
@@ -143,7 +166,7 @@ type Moves = List<Move> where it.size <= 30
 type StartingDoor = Int where 1 <= it <= 14
 
 test "any keys, waits and stops, on any door, match the model" (door: StartingDoor, moves: Moves) {
-  var game = Game(door: door), model = Model { door }
+  var game = Game(door: door), model = Model(door)
   play_both(edit game, edit model, " ", 2900ms)
   for move in moves {
     match move {
@@ -158,7 +181,7 @@ test "any keys, waits and stops, on any door, match the model" (door: StartingDo
 }
 
 test "in any phase, a stop on either side of each limit matches the model" {
-  var game = Game(), model = Model { door: 1 }
+  var game = Game(), model = Model(1)
   (keys, wait) = each(("", 0s), (" ", 3s), (" d ", 1s), (" ", 1m))
   play_both(edit game, edit model, keys, wait)
   stop_both(edit game, edit model, each(500ms, 500ms + 1us, 1m))
@@ -167,7 +190,7 @@ test "in any phase, a stop on either side of each limit matches the model" {
 }
 
 test "Space carries on after a Ctrl-Z that was typed during a stop" {
-  var game = Game(), model = Model { door: 1 }
+  var game = Game(), model = Model(1)
   play_both(edit game, edit model, " ", 2900ms)
   stop_both(edit game, edit model, 1m, "\x1a")
   play_both(edit game, edit model, "", 1s)
@@ -176,7 +199,7 @@ test "Space carries on after a Ctrl-Z that was typed during a stop" {
 }
 
 test "an evening of eight doors, each paused, started again and then played out" {
-  var game = Game(), model = Model { door: 1 }
+  var game = Game(), model = Model(1)
   for _ in 0..8 {
     play_both(edit game, edit model, " dd\r r")
     play_both(edit game, edit model, "j ", 3s)
@@ -189,7 +212,7 @@ test "an evening of eight doors, each paused, started again and then played out"
 }
 
 test "with every mug down, the tune plays on, scores nothing and leads to a looser door" {
-  var game = Game(door: 7), model = Model { door: 7 }
+  var game = Game(door: 7), model = Model(7)
   play_both(edit game, edit model, " kk")
   for _ in 0..6 { play_both(edit game, edit model, "d".repeat(12) + "j") }
   play_both(edit game, edit model, "", 3s)

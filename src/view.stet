@@ -14,11 +14,12 @@ const stage_rows = 24
 // This runs again after every key or timer, so the state changes only inside a handler.
 pub fn show(edit app: App) {
   // Only a command can bring out a door.
-  claim never uses App.new except [App.apply]
+  claim never uses App.new
+  claim never uses App.bring_out except [App.apply]
 
   // Only a key or a frame gives a command or moves the tune along.
   claim never uses App.apply except [handle_keys, handle_frames]
-  claim never uses App.tick except [App.apply, App.suspend, handle_frames]
+  claim never uses App.tick except [App.apply, App.suspend, handle_keys, handle_frames]
   claim never uses App.suspend except [handle_keys]
 
   ui.with_size((columns, rows) => {
@@ -54,7 +55,13 @@ fn handle_keys(edit app: App, has_room: Bool) {
     claim App.suspend.calls.size == if event is :key(:char('z'), :ctrl) { 1 } else { 0 }
     claim before App.suspend(_, clock) { last ui.elapsed returned clock }
 
-    // It's passed on too, since the library does the suspending.
+    // A key that moves the tune along passes on the clock's reading unchanged, as a frame does.
+    claim before App.tick(_, clock) { last ui.elapsed returned clock }
+
+    // A tune that has ended since the last frame still counts if the player quits.
+    if event is :key(:char('q' | 'Q'), :plain) | :key(:char('c'), :ctrl) { app.tick(ui.elapsed()) }
+
+    // Ctrl-Z and Ctrl-C are passed on too, since the library does the suspending and the stopping.
     if event is :key(:char('z'), :ctrl) { app.suspend(ui.elapsed()) }
     :key(key, :plain) = event else return false
     if key is :char('q' | 'Q') { ui.quit() }

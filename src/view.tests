@@ -1,11 +1,11 @@
 // A Session runs the view with no terminal.
+import ./app { app_on }
 import ./door { Foot }
-import ./level { Level }
 
 pub type Game { pub app: App, session: ui.Session }
 
 pub fn Game.new(size: (Int, Int) = (80, 24), door: Int = 1) -> Game {
-  Game { app: App.new(Level { number: door }), session: ui.Session.new(size) }
+  Game { app: app_on(door), session: ui.Session.new(size) }
 }
 
 pub fn Game.screen(edit self) -> Text {
@@ -370,4 +370,15 @@ test "a step at the last moment doesn't leave a splash on the result" {
   expect game.screen().contains("°o°")
   game.play("", 20ms)
   expect game.app.phase is :finished and not game.screen().contains("°o°")
+}
+
+test "Q, Ctrl-C or Ctrl-Z counts a tune that has ended since the last frame, and no other" {
+  (wait, best) = each<(Duration, Int?)>((0s, none), (1us, 600))
+  var game = Game()
+  game.play(" ", 3s)
+  game.play("d", game.app.dance.tune.length - 3s + 150ms)
+  game.session.advance(wait)
+  game.session.send_keys(each("q", "Q", "\x03", "\x1a"))
+  _ = game.screen()
+  expect game.app.book.best(game.app.level) == best
 }
