@@ -1,6 +1,6 @@
 // The whole game: which door is out, and what the player can do at each point. This module knows
 // nothing about keys or the screen.
-import ./book { Book, is_recorded, loses_nothing }
+import ./book { Book, Score, is_recorded, loses_nothing }
 import ./dance { Dance, Direction }
 import ./door { Foot }
 import ./level { Level }
@@ -20,6 +20,8 @@ pub type App {
   pub readonly level: Level,
   pub readonly dance: Dance,
   pub readonly phase: Phase = :ready,
+  // The door's best without this dance, which is 0 on a new door.
+  best_to_beat: Score = 0,
   // The clock's last reading.
   clock: Duration = 0s,
   // Its reading when the game last came back from a hold-up.
@@ -102,8 +104,11 @@ pub fn App.new(book: Book = Book {}) -> App {
 fn App.bring_out(edit self, level: Level) {
   proved require level.number <= @book.bests.size + 1
 
-  self = App { book: @book, level, dance: Dance.new(level.door(), level.tune()) }
+  dance = Dance.new(level.door(), level.tune())
+  self = App { book: @book, level, dance, best_to_beat: @book.best(level) else 0 }
 }
+
+pub fn App.is_new_best(self) -> Bool { @dance.score() > @best_to_beat }
 
 // Brings the game up to this reading of the clock. The tune plays only during the dance.
 pub fn App.tick(edit self, clock: Duration) {

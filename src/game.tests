@@ -136,11 +136,24 @@ fn expect_screen_of(model: Model, screen: Str) {
   expect header.starts_with("Door {model.door}: ") and header.ends_with(tally)
   expect screen.count("███⊃") == mugs and screen.count("≈≈") == 6 - mugs
   match model.phase {
-    :ready => expect screen.contains(model.level().tune().title)
+    :ready => {
+      expect screen.contains(model.level().tune().title)
+      best = model.best(model.door).map(score => "Best {score.with_commas()}")
+      expect screen.lines()[6].trim() == (best else "")
+    }
     :dancing => expect screen.contains("Space pause")
     :paused => expect screen.contains("Paused")
     :finished => {
       expect screen.lines()[3].trim() == "{tally} = {(model.timing * mugs).with_commas()}"
+      scores = model.results.filter(result => result.0 == model.door).map(result => result.1)
+      old_best = scores[..scores.size - 1].max() else 0
+      verdict = if model.timing * mugs > old_best {
+        "New best!"
+      } else {
+        "Best {old_best.with_commas()} "
+      }
+
+      expect screen.lines()[5].trim().starts_with(verdict)
       expect screen.contains("Door {model.door + 1} is looser") and screen.contains("Enter looser")
     }
   }

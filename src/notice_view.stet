@@ -1,18 +1,44 @@
 // Draws the notices that take the lane's place before and after a dance.
-import extra/tui { Frame, Style }
+import extra/tui { Color, Frame, Style }
+import ./app { App }
 import ./dance { Dance }
-import ./level { Level }
+import ./ribbon { Ribbon, next_ribbon, ribbon_for }
 import ./scorecard { Grade }
 
 const first_row = 2
 
 const heading = Style { color: :yellow, bold: true }
+const cheer = Style { color: :green, bold: true }
 
 pub fn put_centered(edit frame: Frame, row: Int, text: Str, style: Style = Style {}) {
   frame.put((frame.columns - text.char_count()) / 2, row, text, style)
 }
 
-pub fn draw_welcome(edit frame: Frame, level: Level) {
+// Centers the phrases on one row, with a gap between them.
+fn put_phrases(edit frame: Frame, row: Int, phrases: [(Text, Style)]) {
+  gap = 3
+  width = phrases.sum(((text, _)) => text.char_count() + gap) - gap
+  var column = (frame.columns - width) / 2
+  for (text, style) in phrases {
+    frame.put(column, row, text, style)
+    column += text.char_count() + gap
+  }
+}
+
+table color_of(ribbon: Ribbon) -> Color {
+  :yellow => :numbered(220)
+  :red    => :numbered(203)
+  :blue   => :numbered(75)
+}
+
+fn ribbon_phrase(ribbon: Ribbon) -> (Text, Style) {
+  ("{ribbon.name} ribbon", Style { color: color_of(ribbon), bold: true })
+}
+
+fn best_phrase(best: Int) -> (Text, Style) { ("Best {best.with_commas()}", Style { bold: true }) }
+
+pub fn draw_welcome(edit frame: Frame, app: App) {
+  level = app.level
   title = "Dancing on the Door: the fiddler calls \"{level.tune().title}\""
   put_centered(edit frame, first_row, title, heading)
   lines = [
@@ -22,19 +48,40 @@ pub fn draw_welcome(edit frame: Frame, level: Level) {
   ]
 
   for offset, line in lines { put_centered(edit frame, first_row + 1 + offset, line) }
+
+  best = app.book.best(level) else return
+  var phrases: List<(Text, Style)> = [best_phrase(best)]
+  if ribbon_for(level, best) is some(ribbon) { phrases.push(ribbon_phrase(ribbon)) }
+  put_phrases(edit frame, first_row + 4, phrases)
 }
 
-pub fn draw_result(edit frame: Frame, level: Level, dance: Dance) {
+pub fn draw_result(edit frame: Frame, app: App) {
+  dance = app.dance
   put_centered(edit frame, first_row, remark(dance.mugs.standing_count()))
   sum = "{tally(dance)} = {dance.score().with_commas()}"
   put_centered(edit frame, first_row + 1, sum, heading)
   put_centered(edit frame, first_row + 2, breakdown(dance), Style { dim: true })
-  next = level.next()
+  put_phrases(edit frame, first_row + 3, standing(app))
+  next = app.level.next()
   put_centered(
     edit frame,
     first_row + 4,
     "Door {next.number} is looser. Will you try {next.name()}?",
   )
+}
+
+// How the dance that has just ended measures up to the door's best and to the ribbons.
+fn standing(app: App) -> List<(Text, Style)> {
+  (level, score) = (app.level, app.dance.score())
+  best = app.book.best(level) else panic("a finished door is in the book")
+  var phrases = List<(Text, Style)>()
+  phrases.push(if app.is_new_best() { ("New best!", cheer) } else { best_phrase(best) })
+  if ribbon_for(level, score) is some(ribbon) { phrases.push(ribbon_phrase(ribbon)) }
+  if next_ribbon(level, score) is some(next) {
+    phrases.push(("{next.name} needs {next.score_needed(level).with_commas()}", Style {}))
+  }
+
+  phrases
 }
 
 pub fn tally(dance: Dance) -> Text {

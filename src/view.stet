@@ -116,13 +116,13 @@ fn draw_stage(edit frame: Frame, app: App) {
   draw_header(edit frame, app)
   draw_bunting(edit frame, app.dance)
   match app.phase {
-    :ready => notice_view.draw_welcome(edit frame, app.level)
+    :ready => notice_view.draw_welcome(edit frame, app)
     :dancing => lane_view.draw(edit frame, app.dance)
     :paused => {
       lane_view.draw(edit frame, app.dance)
       notice_view.put_centered(edit frame, 2, " Paused ", Style { bold: true, reverse: true })
     }
-    :finished => notice_view.draw_result(edit frame, app.level, app.dance)
+    :finished => notice_view.draw_result(edit frame, app)
   }
 
   door_view.draw(edit frame, app.dance)

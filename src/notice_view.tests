@@ -1,0 +1,64 @@
+import ./view { Game }
+
+// Hits every beat of door 1: first the perfect ones, then the good ones, and the rest raggedly.
+// After each beat it types the next of `shifts`, going round again when those run out.
+pub fn danced(perfect: Int, good: Int, shifts: Str) -> Game {
+  var game = Game()
+  game.play(" ")
+  for index, beat in copy game.app.dance.tune.beats {
+    late_by = if index < perfect { 0ms } else if index < perfect + good { 80ms } else { 120ms }
+    game.play("", beat.at + late_by - game.app.dance.now)
+    game.play("{if beat.foot is :heel { "d" } else { "f" }}{Char(shifts[index % shifts.size])}")
+  }
+
+  game.play("", 1m)
+  game
+}
+
+pub const sweep = "jjjkkkkkjj"
+
+// Standing still for the first ten beats spills one mug.
+const late_sweep = ".".repeat(10) + sweep.repeat(6)
+
+test "the result names the ribbon that was won, and the score that the next one needs" {
+  (perfect, good, shifts, sum, line) = each(
+    (36, 5, sweep, "4,680 × 6 mugs = 28,080", "yellow needs 28,140"),
+    (37, 3, sweep, "4,690 × 6 mugs = 28,140", "yellow ribbon   red needs 34,170"),
+    (50, 6, sweep, "5,690 × 6 mugs = 34,140", "yellow ribbon   red needs 34,170"),
+    (51, 4, sweep, "5,700 × 6 mugs = 34,200", "red ribbon   blue needs 38,190"),
+    (60, 5, sweep, "6,360 × 6 mugs = 38,160", "red ribbon   blue needs 38,190"),
+    (61, 3, sweep, "6,370 × 6 mugs = 38,220", "blue ribbon"),
+    (67, 0, late_sweep, "6,700 × 5 mugs = 33,500", "yellow ribbon   red needs 34,170"),
+    (67, 0, "jk", "6,700 × 4 mugs = 26,800", "yellow needs 28,140"),
+  )
+
+  var game = danced(perfect, good, shifts)
+  lines = game.screen().lines()
+  expect lines[3].trim() == "timing {sum}" and lines[5].trim() == "New best!   {line}"
+}
+
+test "the welcome shows the door's best and its ribbon, if it has them" {
+  var game = Game()
+  expect game.screen().lines()[6].is_blank()
+  (perfect, line) = each((0, "Best 12,060"), (67, "Best 40,200   blue ribbon"))
+  game = danced(perfect, 0, sweep)
+  game.play("r")
+  expect game.screen().lines()[6].trim() == line
+}
+
+test "a worse dance shows the door's best, but its own ribbon" {
+  var game = danced(67, 0, sweep)
+  game.play("r ", 1m)
+  expect game.screen().lines()[5].trim() == "Best 40,200   yellow needs 28,140"
+}
+
+test "a tie isn't a new best, and nor is 0 on a new door" {
+  (step, first, second) = each(("d", "New best!", "Best 600"), ("", "Best 0", "Best 0"))
+  var game = Game()
+  for verdict in [first, second] {
+    game.play(" ", 3s)
+    game.play(step, 1m)
+    expect game.screen().lines()[5].trim() == "{verdict}   yellow needs 28,140"
+    game.play("r")
+  }
+}
