@@ -13,13 +13,21 @@ const deaf_time = 250ms
 
 pub type Phase = ready | dancing | paused | finished
 
-pub type Command = shift(Direction) | strike(Foot) | start_or_pause | retry | next_door
+pub type Command =
+  | shift(Direction)  // moves the dancer, or the selection if the book is open
+  | strike(Foot)
+  | start_or_pause
+  | retry
+  | bring_door  // brings out the next door, or the selected one if the book is open
+  | open_or_close_book
 
 pub type App {
   pub readonly book: Book,
   pub readonly level: Level,
   pub readonly dance: Dance,
   pub readonly phase: Phase = :ready,
+  // The door that's selected in the book, or none while the book is closed.
+  pub readonly selection: Level? = none,
   // The door's best without this dance, which is 0 on a new door.
   best_to_beat: Score = 0,
   // The clock's last reading.
@@ -32,6 +40,11 @@ pub type App {
 
   // **The door that's out is open.**
   claim @level.number <= @book.bests.size + 1
+
+  // So is the one that's selected, and the book is never open in a dance or a pause.
+  claim if @selection is some(selected) {
+    selected.number <= @book.bests.size + 1 and @phase is :ready | :finished
+  }
 
   // A door whose result is showing has been finished.
   claim if @phase is :finished { @level.number <= @book.bests.size }
@@ -93,7 +106,7 @@ spec fn dance_after(dance: Dance, command: Command, phase: Phase) -> Dance {
 // The game starts at the welcome of the furthest open door.
 pub fn App.new(book: Book = Book {}) -> App {
   claim result.book == book and result.level.number == book.bests.size + 1
-  claim result.phase is :ready and result.back_at is none
+  claim result.phase is :ready and result.back_at is none and result.selection is none
   claim result.dance == Dance.new(result.level.door(), result.level.tune())
 
   level = book.furthest_open()
@@ -114,6 +127,7 @@ pub fn App.is_new_best(self) -> Bool { @dance.score() > @best_to_beat }
 pub fn App.tick(edit self, clock: Duration) {
   claim @level == old @level and @clock == clock and (old self).has_book_at(clock, @book)
   claim @phase == (old self).phase_at(clock) and @dance == (old self).dance_at(clock)
+  claim @selection == old @selection
 
   // **A hold-up costs nothing.**
   claim if (old self).is_held_up(clock) { @phase is :paused and @dance == old @dance }
@@ -137,7 +151,7 @@ pub fn App.tick(edit self, clock: Duration) {
 pub fn App.suspend(edit self, clock: Duration) {
   spec phase = (old self).phase_at(clock)
   claim @level == old @level and @clock == clock and @dance == (old self).dance_at(clock)
-  claim (old self).has_book_at(clock, @book)
+  claim (old self).has_book_at(clock, @book) and @selection == old @selection
   claim @phase == if phase is :dancing { :paused } else { phase }
   claim @back_at
     == if phase is :dancing or (old self).is_held_up(clock) { some(clock) } else { old @back_at }
@@ -150,8 +164,12 @@ pub fn App.suspend(edit self, clock: Duration) {
 pub fn App.apply(edit self, command: Command, clock: Duration) {
   spec phase = (old self).phase_at(clock)
   spec is_dropped = (old self).is_deaf_at(clock)
-  spec moves_on = command is :next_door and phase is :finished
-  spec starts_again = command is :retry and phase is :paused | :finished and not is_dropped
+  spec in_book = old @selection is not none
+  spec picks = command is :bring_door and in_book
+  spec moves_on = command is :bring_door and phase is :finished and not in_book
+  spec starts_again =
+    command is :retry and phase is :paused | :finished and not (is_dropped or in_book)
+  spec begins_afresh = picks or moves_on or starts_again
 
   // **There's always a looser door** once the tune has ended, on any door and with any result.
   claim if moves_on { @dance.door.looseness > old @dance.door.looseness }
@@ -162,30 +180,46 @@ pub fn App.apply(edit self, command: Command, clock: Duration) {
   // No command changes the book, or keeps a tune that has just ended out of it.
   claim (old self).has_book_at(clock, @book)
 
-  // Nothing else changes the door, so none is skipped and a retry keeps the one that's out.
-  claim @level.number == old @level.number + if moves_on { 1 } else { 0 }
+  // The book is the only other way to change the door, so a retry keeps the one that's out.
+  claim if picks {
+    @level == old @selection
+  } else {
+    @level.number == old @level.number + if moves_on { 1 } else { 0 }
+  }
 
-  // Either of those begins afresh. Otherwise **one command is at most one step,** at its own time.
-  claim if moves_on or starts_again {
+  // Each of those begins afresh. Otherwise **one command is at most one step,** at its own time.
+  claim if begins_afresh {
     @phase is :ready and @dance == Dance.new(@level.door(), @level.tune()) and @back_at is none
+  } else if in_book {
+    @dance == old @dance and @clock == clock
   } else {
     @dance == dance_after((old self).dance_at(clock), command, phase) and @clock == clock
   }
 
   // Only a hold-up starts the time in which commands are dropped, and a command doesn't prolong it.
-  claim if not (moves_on or starts_again) {
+  claim if not begins_afresh {
     @back_at == if (old self).is_held_up(clock) { some(clock) } else { old @back_at }
   }
 
-  claim if not (moves_on or starts_again) {
+  claim if not begins_afresh {
     @phase == match (command, phase) {
-      (:start_or_pause, :ready | :paused) if not is_dropped => :dancing
+      (:start_or_pause, :ready | :paused) if not (is_dropped or in_book) => :dancing
       (:start_or_pause, :dancing) => :paused
       else => phase
     }
   }
 
+  // The book opens on the door that's out, and the selection stops at the ends of the list.
+  claim @selection?.number == match (command, (old @selection)?.number) {
+    (:open_or_close_book, none) if phase is :ready | :finished => some(@level.number)
+    (:open_or_close_book | :bring_door, _) | (_, none) => none
+    (:shift(:up), some(number)) => some(max(number - 1, 1))
+    (:shift(:down), some(number)) => some(min(number + 1, @book.bests.size + 1))
+    (_, some(number)) => some(number)
+  }
+
   @tick(clock)
+  if @selection is some(selected) { return @apply_in_book(command, selected) }
   if @phase is :paused and @back_at is some(back) and clock - back < deaf_time { return }
   match (command, @phase) {
     (:shift(direction), :ready | :dancing) => @dance.shift(direction)
@@ -193,8 +227,21 @@ pub fn App.apply(edit self, command: Command, clock: Duration) {
     (:start_or_pause, :ready | :paused) => @phase = :dancing
     (:start_or_pause, :dancing) => @phase = :paused
     (:retry, :paused | :finished) => @bring_out(@level)
-    (:next_door, :finished) => @bring_out(@level.next())
+    (:bring_door, :finished) => @bring_out(@level.next())
+    (:open_or_close_book, :ready | :finished) => @selection = @level
     else => {}
+  }
+}
+
+fn App.apply_in_book(edit self, command: Command, selected: Level) {
+  proved require @selection == selected
+
+  match command {
+    :shift(:up) => if selected.number > 1 { @selection = Level { number: selected.number - 1 } }
+    :shift(:down) => if selected != @book.furthest_open() { @selection = selected.next() }
+    :bring_door => @bring_out(selected)
+    :open_or_close_book => @selection = none
+    :strike(_) | :start_or_pause | :retry => {}
   }
 }
 

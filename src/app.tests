@@ -39,7 +39,7 @@ test "beats are timed from the start, and the tune ends by itself" {
 
 test "the next door comes with fresh mugs and a clean card" {
   var app = finished_app()
-  app.apply(:next_door, 2m)
+  app.apply(:bring_door, 2m)
   expect app.level.number == 2 and app.phase is :ready and app.dance.door.looseness == 5
   expect app.dance.mugs == Mugs.new() and app.dance.score() == 0
 }
@@ -54,9 +54,9 @@ test "the same door can be tried again" {
 
 test "a door can't be skipped" {
   var app = App.new()
-  app.apply(:next_door, 0s)
+  app.apply(:bring_door, 0s)
   app.apply(:start_or_pause, 1s)
-  app.run_and_apply(:next_door, 2s)
+  app.run_and_apply(:bring_door, 2s)
   expect app.level.number == 1
 }
 
@@ -108,7 +108,7 @@ test "each door leads to a looser one, well past the sixth" {
   for number in 1..=14 {
     looseness = app.dance.door.looseness
     app.apply(:start_or_pause, 1m * number)
-    app.run_and_apply(:next_door, 1m * (number + 1))
+    app.run_and_apply(:bring_door, 1m * (number + 1))
     expect app.level.number == number + 1 and app.dance.door.looseness > looseness
   }
 }
@@ -125,7 +125,7 @@ test "with every mug down, the tune plays to its end, and then there's a looser 
   app.tick(app.dance.tune.length + 151ms)
   expect app.phase is :finished
 
-  app.apply(:next_door, 1m)
+  app.apply(:bring_door, 1m)
   expect app.is_afresh_on(number + 1)
 }
 
@@ -142,7 +142,7 @@ test "a dance that's under way can't be started again, or left for the next door
   app.run_and_apply(:retry, 1s)
   expect app.phase is :dancing and app.dance.now == 1s
   app.run_and_apply(:start_or_pause, 2s)
-  app.apply(:next_door, 1m)
+  app.apply(:bring_door, 1m)
   expect app.phase is :paused and app.level.number == 2
 }
 
@@ -153,7 +153,7 @@ test "a dance counts when its tune ends, even if a command comes before the next
   end = app.dance.tune.length + 150ms
   app.run_until(end)
   expect app.book == Book {}
-  app.apply(each(Command.next_door, :retry, :start_or_pause, :strike(:toe)), end + 1us)
+  app.apply(each(Command.bring_door, :retry, :start_or_pause, :strike(:toe)), end + 1us)
   expect app.book.bests == [600]
 }
 

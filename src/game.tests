@@ -1,6 +1,7 @@
 // Plays the whole game by its keys, beside a plain model of README.md's rules. The model takes each
 // door's braces and tune from level.stet, and shares no other code with the game.
 import ./app { Phase }
+import ./book_view { listed }
 import ./door { Foot }
 import ./level { Level }
 import ./view { Game, frame_gaps }
@@ -9,6 +10,8 @@ type Model {
   door: Int,
   // The door and the score of every dance that has been finished.
   results: List<(Int, Int)>,
+  // The door that's selected, while the book is open.
+  selected: Int? = none,
   phase: Phase = :ready,
   now: Duration = 0s,
   plank: Int = 2,
@@ -55,7 +58,20 @@ fn Model.stop_for(edit self, time: Duration) {
 fn Model.press(edit self, key: Char) {
   if key == '\x1a' and @phase is :dancing { (@phase, @deaf_for) = (:paused, 250ms) }
   if @deaf_for > 0s { return }
+  if @selected is some(door) {
+    match key {
+      'k' if door > 1 => @selected = door - 1
+      'j' if @is_open(door + 1) => @selected = door + 1
+      '\r' => self = Model { door, results: @results }
+      'b' => @selected = none
+      else => {}
+    }
+
+    return
+  }
+
   match (@phase, key) {
+    (:ready | :finished, 'b') => @selected = @door
     (:ready | :dancing, 'k') => @plank = max(@plank - 1, 0)
     (:ready | :dancing, 'j') => @plank = min(@plank + 1, 5)
     (:dancing, 'd') => @step(:heel, 8)
@@ -129,7 +145,16 @@ fn expect_agreement(edit game: Game, model: Model) {
   expect_screen_of(model, game.screen())
 }
 
+fn expect_book_of(model: Model, selected: Int, screen: Str) {
+  level = Level { number: selected }
+  best = model.best(selected).map(score => score.with_commas()) else "-"
+  total = List.filled_by(model.results.size, i => model.best(i + 1) else 0).sum()
+  expect listed(screen).has("▶ {selected} {level.name()} {level.tune().title} {best}")
+  expect listed(screen).last() == "Total {total.with_commas()}"
+}
+
 fn expect_screen_of(model: Model, screen: Str) {
+  if model.selected is some(selected) { return expect_book_of(model, selected, screen) }
   mugs = model.mugs()
   tally = "timing {model.timing.with_commas()} × {mugs.with_noun("mug", "mugs")}"
   header = screen.lines()[0].trim()
@@ -168,6 +193,7 @@ table Press | keys: Str {
   down      | "j"
   retry     | "r"
   enter     | "\r"
+  book      | "b"
   ctrl_z    | "\x1a"
 }
 
@@ -195,7 +221,7 @@ test "any keys, waits and stops, on any door, match the model" (door: StartingDo
 
 test "in any phase, a stop on either side of each limit matches the model" {
   var game = Game(), model = Model(1)
-  (keys, wait) = each(("", 0s), (" ", 3s), (" d ", 1s), (" ", 1m))
+  (keys, wait) = each(("", 0s), ("b", 0s), (" ", 3s), (" d ", 1s), (" ", 1m))
   play_both(edit game, edit model, keys, wait)
   stop_both(edit game, edit model, each(500ms, 500ms + 1us, 1m))
   play_both(edit game, edit model, "", each(0s, 250ms - 1us, 250ms))
@@ -233,4 +259,15 @@ test "with every mug down, the tune plays on, scores nothing and leads to a loos
   expect game.screen().contains("timing 100 × 0 mugs = 0")
   play_both(edit game, edit model, "\r")
   expect game.screen().contains("Door 8: The Great Barn Door")
+}
+
+test "going back through the book keeps every door open, and only better dances count" {
+  var game = Game(door: 3), model = Model(3)
+  for (way, step) in [("bkk\r", "d"), ("\r", "d"), ("bk\r", ""), ("bjjj\r", "d"), ("bj\r", "")] {
+    play_both(edit game, edit model, way + " ", 3s)
+    play_both(edit game, edit model, step, 1m)
+    for key in ["b", "j", "b"] { play_both(edit game, edit model, key) }
+  }
+
+  expect game.app.book.bests == [600, 600, 600, 0]
 }

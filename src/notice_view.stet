@@ -7,7 +7,7 @@ import ./scorecard { Grade }
 
 const first_row = 2
 
-const heading = Style { color: :yellow, bold: true }
+pub const heading = Style { color: :yellow, bold: true }
 const cheer = Style { color: :green, bold: true }
 
 pub fn put_centered(edit frame: Frame, row: Int, text: Str, style: Style = Style {}) {
@@ -31,7 +31,7 @@ table color_of(ribbon: Ribbon) -> Color {
   :blue   => :numbered(75)
 }
 
-fn ribbon_phrase(ribbon: Ribbon) -> (Text, Style) {
+pub fn ribbon_phrase(ribbon: Ribbon) -> (Text, Style) {
   ("{ribbon.name} ribbon", Style { color: color_of(ribbon), bold: true })
 }
 

@@ -2,7 +2,7 @@
 import extra/term_ui as ui
 import extra/tui { Color, Frame, Key, Style }
 import ./app { App, Command, Phase }
-import ./dance { Dance }
+import ./book_view
 import ./door_view
 import ./lane_view
 import ./notice_view
@@ -10,6 +10,7 @@ import ./notice_view
 const frame_period = 20ms
 const stage_columns = 80
 const stage_rows = 24
+const flag_count = 26
 
 // This runs again after every key or timer, so the state changes only inside a handler.
 pub fn show(edit app: App) {
@@ -94,16 +95,19 @@ table command_for(key: Key) -> Command? {
   :down or :char('j' | 'J') => :shift(:down)
   :char(' ')                => :start_or_pause
   :char('r' | 'R')          => :retry
-  :enter                    => :next_door
+  :char('b' | 'B')          => :open_or_close_book
+  :enter                    => :bring_door
   else                      => none
 }
 
 table key_help(phase: Phase) -> Str {
-  :ready    => "Space start   ↑↓ or K J shift plank   Q quit"
+  :ready    => "Space start   ↑↓ or K J shift plank   B harvest book   Q quit"
   :dancing  => "D heel   F toe   ↑↓ or K J shift plank   Space pause   Q quit"
   :paused   => "Space carry on   R start this door again   Q quit"
-  :finished => "Enter looser door   R this door again   Q quit"
+  :finished => "Enter looser door   R this door again   B harvest book   Q quit"
 }
+
+const book_help = "↑↓ or K J choose   Enter bring out this door   B back   Q quit"
 
 fn draw_centered(edit frame: Frame, app: App) {
   var stage = Frame.new((stage_columns, stage_rows))
@@ -113,8 +117,26 @@ fn draw_centered(edit frame: Frame, app: App) {
 }
 
 fn draw_stage(edit frame: Frame, app: App) {
+  if app.selection is some(selected) {
+    frame.put(1, 0, "The Harvest Book", Style { bold: true })
+    draw_bunting(edit frame, faded: 0)
+    book_view.draw(edit frame, app.book, selected)
+  } else {
+    draw_barn(edit frame, app)
+  }
+
+  help = if app.selection is none { key_help(app.phase) } else { book_help }
+  frame.put(1, stage_rows - 1, help, Style { dim: true })
+}
+
+fn draw_barn(edit frame: Frame, app: App) {
   draw_header(edit frame, app)
-  draw_bunting(edit frame, app.dance)
+
+  // The flags lose their color from left to right as the tune goes by.
+  draw_bunting(
+    edit frame,
+    faded: app.dance.now.micros() * flag_count / app.dance.tune.length.micros(),
+  )
   match app.phase {
     :ready => notice_view.draw_welcome(edit frame, app)
     :dancing => lane_view.draw(edit frame, app.dance)
@@ -126,7 +148,6 @@ fn draw_stage(edit frame: Frame, app: App) {
   }
 
   door_view.draw(edit frame, app.dance)
-  frame.put(1, stage_rows - 1, key_help(app.phase), Style { dim: true })
 }
 
 fn draw_header(edit frame: Frame, app: App) {
@@ -135,12 +156,10 @@ fn draw_header(edit frame: Frame, app: App) {
   frame.put(stage_columns - 1 - tally.char_count(), 0, tally, Style { bold: true })
 }
 
-// The flags lose their color from left to right as the tune goes by.
-fn draw_bunting(edit frame: Frame, dance: Dance) {
+fn draw_bunting(edit frame: Frame, faded: Int) {
   colors = [Color.red, :yellow, :green, :cyan]
-  flag_count = 26
   for flag in 0..flag_count {
-    is_past = dance.now * flag_count >= dance.tune.length * (flag + 1)
+    is_past = flag < faded
     style = if is_past { Style { dim: true } } else { Style { color: colors[flag % colors.size] } }
     frame.put(1 + 3 * flag, 1, "¯ ¯", Style { dim: true })
     frame.put(2 + 3 * flag, 1, if is_past { "▽" } else { "▼" }, style)

@@ -119,6 +119,7 @@ fn game_in(phase: Phase) -> Game {
 
 test "Q quits at any point, even in a window that's too small" {
   var game = game_in(each(Phase.all))
+  game.play(each("", "b"))
   game.session.resize(each((80, 24), (20, 5), (1, 1), (0, 0)))
   game.play(each("q", "Q"))
   expect game.session.has_quit()
@@ -126,9 +127,10 @@ test "Q quits at any point, even in a window that's too small" {
 
 test "no other key does anything, and nor does a paste or a key with Ctrl or Alt" {
   var game = game_in(each(Phase.all))
+  game.play(each("", "b"))
   before = game.app
   for byte in u8('!')..=u8('~') {
-    if not "dfjkqr".has(byte.lower_ascii()) { game.play("{Char(byte)}") }
+    if not "bdfjkqr".has(byte.lower_ascii()) { game.play("{Char(byte)}") }
   }
 
   // Tab, Backspace, left, right, Ctrl-D, Alt-F, Alt-Q and a paste.
@@ -313,7 +315,19 @@ test "a result isn't thrown away while the window is too small to show it" {
   expect game.screen().contains("67 missed, 1 stray")
 }
 
-type Action = space | heel | toe | up | down | retry | enter | wait(u8) | sit_out | resize(u8, u8)
+type Action =
+  | space
+  | heel
+  | toe
+  | up
+  | down
+  | retry
+  | enter
+  | book
+  | wait(u8)
+  | sit_out
+  | resize(u8, u8)
+
 type Actions = List<Action> where it.size <= 30
 
 fn Game.act(edit self, action: Action) {
@@ -325,6 +339,7 @@ fn Game.act(edit self, action: Action) {
     :down => @play("j")
     :retry => @play("r")
     :enter => @play("\r")
+    :book => @play("b")
     :wait(frames) => @play("", frame_period * frames)
     :sit_out => @play("", 1m)
     :resize(columns, rows) => @session.resize((Int(columns), Int(rows)))
@@ -354,7 +369,7 @@ test "a game that can't be seen is just as it was left" (phase: Phase, actions: 
     if action is :resize(columns, rows) and columns >= 80 and rows >= 24 { continue }
     game.act(action)
     expect game.app.phase == left.phase and game.app.level == left.level
-    expect game.app.dance == left.dance
+    expect game.app.dance == left.dance and game.app.selection is none
   }
 
   // The keys work again as soon as there's room.
@@ -381,4 +396,33 @@ test "Q, Ctrl-C or Ctrl-Z counts a tune that has ended since the last frame, and
   game.session.send_keys(each("q", "Q", "\x03", "\x1a"))
   _ = game.screen()
   expect game.app.book.best(game.app.level) == best
+}
+
+test "B opens the book from the welcome or the result, and goes back to it just as it was" {
+  var game = game_in(each(Phase.ready, :finished))
+  game.play("j")
+  before = game.screen()
+  expect before.contains("B harvest book")
+  game.play("b")
+  expect game.screen().contains("The Harvest Book")
+  game.play("jjk dfr\x1a", 1m)
+  game.play("B")
+  expect game.screen() == before
+}
+
+test "B does nothing in a dance or a pause" {
+  var game = game_in(each(Phase.dancing, :paused))
+  before = game.app
+  game.play(each("b", "B"))
+  expect game.app == before and not game.screen().contains("book")
+}
+
+test "Enter in the book brings out the selected door afresh, even if it's the one that's out" {
+  var game = Game(door: 3)
+  game.play(each("j", " dd"), 1m)
+  (keys, door) = each(("", 3), ("k", 2), ("kkk", 1))
+  game.play("b{keys}\r")
+  var fresh = Game(door: door)
+  expect game.app.dance == fresh.app.dance and game.app.phase is :ready
+  expect game.screen().lines()[0] == fresh.screen().lines()[0]
 }
