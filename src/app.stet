@@ -1,6 +1,6 @@
 // The whole game: which door is out, and what the player can do at each point. This module knows
 // nothing about keys or the screen.
-import ./book { Book, Score, is_recorded, loses_nothing }
+import ./book { Book, Score, is_merger, is_recorded, loses_nothing }
 import ./dance { Dance, Direction }
 import ./door { Foot }
 import ./level { Level }
@@ -23,6 +23,10 @@ pub type Command =
 
 pub type App {
   pub readonly book: Book,
+  // Whether a tune has ended since the last try to save the book.
+  pub readonly is_save_due: Bool = false,
+  // Whether the last try to read or save it failed.
+  pub readonly has_file_failed: Bool = false,
   pub readonly level: Level,
   pub readonly dance: Dance,
   pub readonly phase: Phase = :ready,
@@ -85,12 +89,17 @@ spec fn App.ends_at(self, clock: Duration) -> Bool {
   @phase is :dancing and @phase_at(clock) is :finished
 }
 
-// **A dance counts the moment its tune ends,** and nothing else does. This says whether `book` is
-// right for this reading of the clock.
-spec fn App.has_book_at(self, clock: Duration, book: Book) -> Bool {
-  if not @ends_at(clock) { return book == @book }
+// **A dance counts the moment its tune ends,** and nothing else does. This says whether `later` has
+// the right book for this reading of the clock, and knows whether it needs saving.
+spec fn App.has_book_at(self, clock: Duration, later: App) -> Bool {
+  if later.has_file_failed != @has_file_failed { return false }
+  if not @ends_at(clock) {
+    return later.book == @book and later.is_save_due == @is_save_due
+  }
+
   standing = @dance.mugs.by_plank.count(mug => mug is not :spilled(_))
-  is_recorded(book, @book, @level.number, @dance.card.timing_score * standing)
+  later.is_save_due
+    and is_recorded(later.book, @book, @level.number, @dance.card.timing_score * standing)
 }
 
 // The dance after one command, in this phase. Only a shift or a strike does anything to it.
@@ -113,19 +122,43 @@ pub fn App.new(book: Book = Book {}) -> App {
   App { book, level, dance: Dance.new(level.door(), level.tune()) }
 }
 
-// Everything begins afresh but the book.
+// Everything begins afresh but the book, and how its saving stands.
 fn App.bring_out(edit self, level: Level) {
   proved require level.number <= @book.bests.size + 1
 
-  dance = Dance.new(level.door(), level.tune())
-  self = App { book: @book, level, dance, best_to_beat: @book.best(level) else 0 }
+  self = App {
+    book: @book,
+    is_save_due: @is_save_due,
+    has_file_failed: @has_file_failed,
+    level,
+    dance: Dance.new(level.door(), level.tune()),
+    best_to_beat: @book.best(level) else 0,
+  }
+}
+
+// The book has been saved, on top of `found`. That may have bests that this game hasn't seen.
+pub fn App.note_save(edit self, found: Book) {
+  claim is_merger(@book, old @book, found) and not @is_save_due and not @has_file_failed
+  claim @level == old @level and @dance == old @dance and @phase == old @phase
+  claim @selection == old @selection and @clock == old @clock and @back_at == old @back_at
+
+  @book = @book.merged_with(found)
+  @best_to_beat = max(@best_to_beat, found.best(@level) else 0)
+  (@is_save_due, @has_file_failed) = (false, false)
+}
+
+// The book couldn't be read or saved. The next try comes when a tune ends.
+pub fn App.note_file_failure(edit self) {
+  claim identical(self, App { ..old self, is_save_due: false, has_file_failed: true })
+
+  (@is_save_due, @has_file_failed) = (false, true)
 }
 
 pub fn App.is_new_best(self) -> Bool { @dance.score() > @best_to_beat }
 
 // Brings the game up to this reading of the clock. The tune plays only during the dance.
 pub fn App.tick(edit self, clock: Duration) {
-  claim @level == old @level and @clock == clock and (old self).has_book_at(clock, @book)
+  claim @level == old @level and @clock == clock and (old self).has_book_at(clock, self)
   claim @phase == (old self).phase_at(clock) and @dance == (old self).dance_at(clock)
   claim @selection == old @selection
 
@@ -140,6 +173,7 @@ pub fn App.tick(edit self, clock: Duration) {
     if @dance.is_over() {
       @phase = :finished
       @book.record(@level, @dance.score())
+      @is_save_due = true
     }
   }
 
@@ -151,7 +185,7 @@ pub fn App.tick(edit self, clock: Duration) {
 pub fn App.suspend(edit self, clock: Duration) {
   spec phase = (old self).phase_at(clock)
   claim @level == old @level and @clock == clock and @dance == (old self).dance_at(clock)
-  claim (old self).has_book_at(clock, @book) and @selection == old @selection
+  claim (old self).has_book_at(clock, self) and @selection == old @selection
   claim @phase == if phase is :dancing { :paused } else { phase }
   claim @back_at
     == if phase is :dancing or (old self).is_held_up(clock) { some(clock) } else { old @back_at }
@@ -178,7 +212,7 @@ pub fn App.apply(edit self, command: Command, clock: Duration) {
   claim if (old self).is_held_up(clock) { @phase is :paused and @dance == old @dance }
 
   // No command changes the book, or keeps a tune that has just ended out of it.
-  claim (old self).has_book_at(clock, @book)
+  claim (old self).has_book_at(clock, self)
 
   // The book is the only other way to change the door, so a retry keeps the one that's out.
   claim if picks {

@@ -14,7 +14,9 @@ fn App.run_and_apply(edit self, command: Command, clock: Duration) {
 pub fn app_on(door: Int) -> App { App.new(Book { bests: List.filled(door - 1, 0) }) }
 
 // Whether everything but the book is as if the game had just started on this door.
-fn App.is_afresh_on(self, door: Int) -> Bool { self == App { ..app_on(door), book: @book } }
+fn App.is_afresh_on(self, door: Int) -> Bool {
+  self == App { ..app_on(door), book: @book, is_save_due: @is_save_due }
+}
 
 // The first tune has been played through, with its first beat hit and nothing else.
 fn finished_app() -> App {
@@ -164,4 +166,11 @@ test "a dance that's started again leaves no trace" {
   app.run_and_apply(:start_or_pause, app.dance.tune.length + 150ms)
   app.apply(:retry, 1m)
   expect app == App.new()
+}
+
+test "a new best has to beat what the save found, too" {
+  (found, is_new_best) = each((300, true), (600, false), (900, false))
+  var app = finished_app()
+  app.note_save(Book { bests: [found, 0] })
+  expect app.is_new_best() == is_new_best and app.book.bests == [max(found, 600), 0]
 }

@@ -13,19 +13,19 @@ fn on_machine(scene: fn(HostProcess)) {
   })
 }
 
-fn play(game: HostProcess, keys: Str, then_wait: Duration = 20ms) {
+pub fn play(game: HostProcess, keys: Str, then_wait: Duration = 20ms) {
   game.type_text(keys)
   _ = tasks.sleep(then_wait)
 }
 
-fn stop_for(game: HostProcess, time: Duration, typed_meanwhile: Str = "") {
+pub fn stop_for(game: HostProcess, time: Duration, typed_meanwhile: Str = "") {
   game.signal(:stop)
   play(game, "", time / 2)
   play(game, typed_meanwhile, time / 2)
   game.signal(:cont)
 }
 
-fn screen(game: HostProcess) -> Text {
+pub fn screen(game: HostProcess) -> Text {
   var pane = tui.Pane.new(80, 24, 0)
   _ = pane.push(game.terminal_output().bytes)
   pane.frame(0).text()

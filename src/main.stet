@@ -7,6 +7,7 @@ import screen_io { ScreenIo }
 import terminal
 import extra/term_ui as ui
 import ./app { App }
+import ./book_file
 import ./gaps { BlockingScreen, SleeplessClock }
 import ./view
 
@@ -16,15 +17,47 @@ data Options is cli.Cli {}
 // How long the program has to finish after a signal such as SIGTERM.
 const time_to_stop = 5s
 
+// The book is read once, at the start, and nothing but a save writes anything.
+claim never uses files except [book_file.load, book_file.save]
+claim never uses book_file.load except [open_game]
+claim never uses book_file.save except [save_if_due]
+claim never uses App.note_save except [save_if_due]
+
+fn open_game() -> App {
+  book = book_file.load() catch _ {
+    var app = App.new()
+    app.note_file_failure()
+    return app
+  }
+
+  App.new(book)
+}
+
+fn save_if_due(edit app: App) {
+  // **The whole book is saved when a tune has ended,** and never during a dance.
+  claim book_file.save.calls.size
+    == if old app.is_save_due and old app.phase is not :dancing { 1 } else { 0 }
+  claim before book_file.save(book) { book == old app.book }
+
+  // The warning goes only after a save that worked, and the game takes in only what that found.
+  claim before App.note_save(_, found) { last book_file.save returned found }
+
+  if not app.is_save_due or app.phase is :dancing { return }
+  found = book_file.save(app.book) catch _ { return app.note_file_failure() }
+  app.note_save(found)
+}
+
 // Takes over the terminal, runs the view until it ends, and then puts the terminal back.
 fn run_on_screen(edit app: App) -> ui.Ending {
   (ending, received) = terminal.full_screen(time_to_stop, screen => with ScreenIo = screen.io() {
     with ScreenIo = BlockingScreen {}, Clock = SleeplessClock.new() {
-      ui.run(
-        edit app,
-        ui.Options { uses_mouse: false },
-        (edit draft, edit provider) => with ui.View = edit provider { view.show(edit draft) },
-      )
+      ui.run(edit app, ui.Options { uses_mouse: false }, (edit draft, edit provider) => {
+        with ui.View = edit provider { view.show(edit draft) }
+
+        // This is part of the event in which the tune ended. So it comes before the next key can
+        // start a dance, and before the library quits or suspends.
+        save_if_due(edit draft)
+      })
     }
   })
 
@@ -35,7 +68,7 @@ fn run_on_screen(edit app: App) -> ui.Ending {
 
 fn main() -> u8 {
   _ = cli.read<Options>("dancing-on-the-door") catch e { return cli.report(e) }
-  var app = App.new()
+  var app = open_game()
   ending = run_on_screen(edit app) catch e {
     return io.report(1, "dancing-on-the-door: can't use the terminal: {e}")
   }

@@ -125,6 +125,12 @@ fn draw_stage(edit frame: Frame, app: App) {
     draw_barn(edit frame, app)
   }
 
+  // This hangs from the bunting.
+  if app.has_file_failed and app.phase is :ready | :finished {
+    alarm = Style { color: :red, bold: true, reverse: true }
+    notice_view.put_centered(edit frame, 1, " Scores aren't being saved ", alarm)
+  }
+
   help = if app.selection is none { key_help(app.phase) } else { book_help }
   frame.put(1, stage_rows - 1, help, Style { dim: true })
 }

@@ -21,6 +21,8 @@ fn on_terminal<E>(command: exec.Command, play: fn(net.Conn) fails E) {
     error: :terminal,
     rows: 24,
     columns: 80,
+    // This keeps the game away from the real book of whoever runs the tests.
+    settings: [exec.EnvVar { name: "XDG_STATE_HOME", value: "state" }],
     input_permit: exec.any_input(),
   }
 
