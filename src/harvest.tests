@@ -53,7 +53,7 @@ pub fn expect_next_start(door: Int, bests: [Text]) {
   play(game, "q")
 }
 
-pub fn save_1200_on_door_1() {
+fn save_1200_on_door_1() {
   game = start_game()
   dance(game, "df")
   result = screen(game)
