@@ -1,5 +1,8 @@
 // Types into the built program, PROGRAM, on a terminal of its own, and checks what it draws.
+import crc
 import exec
+import io
+import json
 import net
 import settings
 import tasks
@@ -69,8 +72,45 @@ fn suspend_and_resume(terminal: net.Conn) {
   wait_for(terminal, edit screen, "D heel")
 }
 
+const book_path = "state/dancing-on-the-door/harvest-book.json"
+
+// This is over a month of dancing without a rest. The next door has the shortest tune.
+fn write_long_book() {
+  bests = json.encode(List.filled(99_995, 30_000))
+  io.make_folders("state/dancing-on-the-door")
+  io.save(book_path, `{"bests":` + "{bests}," + `"crc32":` + "{crc.crc32(0, bests)}" + `}`)
+}
+
+fn finish_a_door(terminal: net.Conn) {
+  var screen = tui.Pane.new(80, 24, 0)
+  wait_for(terminal, edit screen, "Door 99996:")
+  terminal.add(" ".bytes)
+  wait_for(terminal, edit screen, "Best 0")
+}
+
+fn read_the_book(terminal: net.Conn) {
+  var screen = tui.Pane.new(80, 24, 0)
+  wait_for(terminal, edit screen, "Door 99997:")
+  terminal.add("b".bytes)
+  wait_for(terminal, edit screen, "2,999,850,000")
+}
+
+// Nobody will ever write to this pipe, so a read of it wouldn't end.
+const with_a_pipe_for_a_book =
+  `cd state/*; rm *.json; mkfifo harvest-book.json; cd ../..; "$PROGRAM"`
+
+fn see_the_warning(terminal: net.Conn) {
+  var screen = tui.Pane.new(80, 24, 0)
+  wait_for(terminal, edit screen, "Scores aren't being saved")
+}
+
 fn main() {
   program = settings.program("PROGRAM") else panic("PROGRAM isn't set")
   on_terminal(program, terminal => spill_a_mug_and_miss_a_beat(terminal))
   on_terminal(exec.any_shell("sh", as_a_job), terminal => suspend_and_resume(terminal))
+
+  write_long_book()
+  on_terminal(program, terminal => finish_a_door(terminal))
+  on_terminal(program, terminal => read_the_book(terminal))
+  on_terminal(exec.any_shell("sh", with_a_pipe_for_a_book), terminal => see_the_warning(terminal))
 }
