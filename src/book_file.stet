@@ -32,12 +32,17 @@ fn book_path() -> Path {
 // This writes nothing, and doesn't wait for other games, since a save replaces the file in one
 // step.
 pub fn load() -> Book {
+  claim never uses files except [files.read]
+
   decode(io.read(book_path()) catch io.Error { reason: :missing, .. } { return Book {} })
     else fail BookError.damaged
 }
 
 // Adds this book's bests to the saved ones, and returns those as they were before.
 pub fn save(book: Book) -> Book {
+  claim never uses files except [files.read, io.make_folders, io.update]
+  claim if succeeds { io.update returned _ }
+
   io.make_folders(folder())
   var before = Book {}
   io.update(book_path(), wait: longest_wait, contents => {

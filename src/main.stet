@@ -7,6 +7,7 @@ import screen_io { ScreenIo }
 import terminal
 import extra/term_ui as ui
 import ./app { App }
+import ./book { Book }
 import ./book_file
 import ./gaps { BlockingScreen, SleeplessClock }
 import ./view
@@ -22,8 +23,20 @@ claim never uses files except [book_file.load, book_file.save]
 claim never uses book_file.load except [open_game]
 claim never uses book_file.save except [save_if_due]
 claim never uses App.note_save except [save_if_due]
+claim never uses App.new except [open_game]
+
+// Only the view gives a command or moves the tune along.
+claim never uses App.apply except [view.show]
+claim never uses App.tick except [view.show]
 
 fn open_game() -> App {
+  // The game starts from the saved book, or else from an empty one with a warning.
+  claim if result.has_file_failed {
+    result.book == Book {}
+  } else {
+    book_file.load returned result.book
+  }
+
   book = book_file.load() catch _ {
     var app = App.new()
     app.note_file_failure()
@@ -41,6 +54,7 @@ fn save_if_due(edit app: App) {
 
   // The warning goes only after a save that worked, and the game takes in only what that found.
   claim before App.note_save(_, found) { last book_file.save returned found }
+  claim if book_file.save called { app.has_file_failed == not book_file.save returned _ }
 
   if not app.is_save_due or app.phase is :dancing { return }
   found = book_file.save(app.book) catch _ { return app.note_file_failure() }
