@@ -7,15 +7,16 @@ that the mugs stay aboard.
     stet build
     tmp/main
 
-It needs a terminal of at least 80 columns and 24 rows. There's no sound, and nothing is saved.
+It needs a terminal of at least 80 columns and 24 rows. There's no sound.
 
 | Key | What it does |
 |-|-|
 | D, F | Strike with the heel or the toe |
-| ↑ ↓, or K J | Shift to the next plank |
+| ↑ ↓, or K J | Shift to the next plank, or choose a door in the book |
 | Space | Start, pause or carry on |
-| Enter | After the tune, bring out a looser door |
+| Enter | After the tune, bring out a looser door. In the book, bring out the chosen one |
 | R | After the tune, or while paused, start this door again |
+| B | Before or after the tune, open or close the harvest book |
 | Q | Quit |
 
 ## How to play
@@ -28,6 +29,24 @@ It needs a terminal of at least 80 columns and 24 rows. There's no sound, and no
 - A beat earns 100 points if you're within 50 ms, 60 within 100 ms and 30 within 150 ms. A step that
   claims no beat costs 20, and still jolts the door. A missed beat costs nothing and jolts nothing.
 - Your score is those points times the mugs still standing.
+
+## The harvest book
+The book has your best score on each door. A dance counts the moment its tune ends, and one that you
+quit or start again leaves no trace. Finishing a door opens the next, even with a score of 0, and the
+game starts at the furthest open door.
+
+A perfect score is 100 for each beat, times six mugs. 70% of that wins a yellow ribbon, 85% a red and
+95% a blue. A door's ribbon is that of its best score.
+
+The book is kept in `$XDG_STATE_HOME/dancing-on-the-door/harvest-book.json`. If that variable is unset
+or empty, it's in `~/.local/state/dancing-on-the-door/harvest-book.json`. The game touches nothing outside
+that folder. **To start afresh, quit the game and remove the book.**
+- It's saved when a tune ends, and merged with whatever other games have saved. A save waits less than
+  two seconds for another game.
+- If it can't be read or saved, you can still play, and the screen says "Scores aren't being saved".
+  Each tune that you finish tries again to save all of that run's bests.
+- A damaged or unreadable book is never overwritten, so nothing is saved until you remove it or put a
+  good one back. It has a checksum, so editing a score by hand damages it.
 
 ## Hold-ups
 A hold-up is more than half a second of a dance in which the game doesn't get to run, as when it's
@@ -64,9 +83,22 @@ stopped, the terminal freezes or the machine sleeps. Ctrl-Z during a dance is al
   paused just as it was at the first, even if the tune would have ended. Ctrl-Z in a dance pauses it
   too, at the time when the key is read. After either, no command changes it for a quarter of a second
   by that clock. A gap or a Ctrl-Z at any other time changes nothing.
-- **Doors.** After the tune, the command for the next door always brings it, on any door and with any
-  score. On that door, every step throws the struck plank's mug further. No other command changes the
-  door, and a retry begins the same one afresh.
+- **Doors.** At a result, the command for the next door always brings it, on any door and with any
+  score. On that door, every step throws the struck plank's mug further. The only other way to change
+  the door is to pick an open one in the book. A retry or a pick begins its door afresh.
+- **Bests.** When a tune ends, its score becomes that door's best, unless the best is higher. That holds
+  whether a frame, a command or Ctrl-Z comes first. Nothing else changes the book, except that a save
+  merges in the bests that it reports having found. No best is ever lowered.
+- **Open doors.** A door is open exactly when all those before it have a best, and it stays open. The
+  door that's out is always open, and the game starts at the furthest one in the book that it loaded.
+- **The book's keys.** It opens only at a welcome or a result, on the door that's out. The selection
+  moves one door at a time, and stops at the ends. Until a door is picked, no command changes the door
+  or the dance behind it.
+- **Ribbons.** A score's ribbon is the highest whose share it reaches, with no rounding. The score that a
+  ribbon needs is the lowest that wins it.
+- **Saving.** What a save writes reads back as the higher best on each door, from the file or from this
+  game, and has no other score. It refuses a file that doesn't read as a book, and writes nothing over
+  it. No save begins during a dance. After a save, the warning is on exactly if it failed.
 
 ## Where the proofs stop
 - They begin at a decoded key and a reading of the clock. They take on trust that the terminal library
@@ -74,6 +106,7 @@ stopped, the terminal freezes or the machine sleeps. Ctrl-Z during a dance is al
   sleep leaves a gap in that clock, or that the keys that were waiting are read straight after it.
 - They end at the game's state, and say nothing about what's drawn.
 - They take each door's braces and each tune's beats and length as given.
+- They take on trust that the library's update of a file is all or nothing, and that games take turns at it.
 - They cover the calls that return. Overflow and indexes are checked at run time.
 
 ## What's only tested
@@ -87,6 +120,12 @@ stopped, the terminal freezes or the machine sleeps. Ctrl-Z during a dance is al
   the whole game, starting from any of the first 14 doors. The braces, arrows, warnings and puddles are
   checked on the first six. That the dancer and the mugs never hide each other is checked on doors 1,
   6 and 70.
+- That the save comes straight after the tune, before the next key can quit or start a dance, and that
+  Q or Ctrl-C counts a tune that has only just ended.
+- The book's file: where it is, that damage is noticed, and that loading and saving report what it held.
+  Kills, power cuts, a failing disk, two games at once and the limit on waiting are simulated. The built
+  program is run on a book of nearly 100,000 doors.
+- What's shown of the book: its list and total, "New best!", which ribbon is next, and the warning.
 - Which braces and tune each door has, where the mugs start, and that a tune's beats are in order.
 - Fairness, on the first six doors. A robot dances each without a miss or a spill, shifting at most one
   plank between beats. Hitting every beat from one plank always spills at least two mugs, and on the
