@@ -39,7 +39,7 @@ A perfect score is 100 for each beat, times six mugs. 70% of that wins a yellow 
 95% a blue. A door's ribbon is that of its best score.
 
 The book is kept in `$XDG_STATE_HOME/dancing-on-the-door/harvest-book.json`. If that variable is unset
-or empty, it's in `~/.local/state/dancing-on-the-door/harvest-book.json`. The game touches nothing outside
+or empty, it's in `~/.local/state/dancing-on-the-door/harvest-book.json`. The game touches no files outside
 that folder. **To start afresh, quit the game and remove the book.**
 - It's saved when a tune ends, and merged with whatever other games have saved. A save waits less than
   two seconds for another game.
@@ -106,7 +106,8 @@ stopped, the terminal freezes or the machine sleeps. Ctrl-Z during a dance is al
   sleep leaves a gap in that clock, or that the keys that were waiting are read straight after it.
 - They end at the game's state, and say nothing about what's drawn.
 - They take each door's braces and each tune's beats and length as given.
-- They take on trust that the library's update of a file is all or nothing, and that games take turns at it.
+- They take on trust that the library's update of a file is all or nothing, that a refusal writes nothing,
+  and that games take turns at it.
 - They cover the calls that return. Overflow and indexes are checked at run time.
 
 ## What's only tested
