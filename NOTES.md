@@ -1,7 +1,11 @@
 # Notes
 
 ## Open questions
-None.
+- Should a press in a run-up claim a beat that's still to come? The run-up's ticket says that a tap earns
+  nothing, but rules 1 and 8 say otherwise when the tune stopped within 150 ms of a free beat. That beat
+  comes by looking as ever, and a player who hit it on the mark could lose it. So the rules win: a press
+  that's in time for it is a full step, which claims it, scores and jolts the door. It's graded by the
+  lane, so a beat that was late but not yet missed at the pause can still be perfect.
 
 ## Rules that must always hold
 1. One key press claims at most one beat, and a press that's in time for a free beat of its foot
@@ -21,12 +25,14 @@ None.
    lowered or lost.
 10. A door that has opened stays open, and none opens until I've finished the one before it.
 11. A book that's damaged or unreadable is never overwritten.
+12. A beat that I had missed before a pause stays missed. Pausing never gives me a second try at it.
+13. However often I pause, the lane never goes back more than two seconds from the furthest point reached.
 
 ## Other rules
 - In the spec's "the step's force, its position and the door's bracing", the position is the step's. A
   hop follows from the foot, the plank that's struck, the plank that the mug is on and the door, and not
   from how far along its plank the mug has got.
-- A step that claims no beat still jolts the door.
+- A step that claims no beat still jolts the door. A tap in a run-up isn't a step.
 - A press claims the nearest free beat of its own foot, and the earlier of two that are equally near.
   So in a quick run, a late press can take the next beat. A press with the wrong foot is a stray, and
   leaves the beat free.
@@ -45,6 +51,13 @@ None.
 - A window that's too small pauses the dance at the next frame, which is within 20 ms. No key but Q,
   Ctrl-C and Ctrl-Z does anything until there's room again.
 - Time spent suspended by Ctrl-Z doesn't count, even toward the quarter of a second after a hold-up.
+- A beat is missed once the tune has been more than 150 ms past it. From then on it isn't free, wherever
+  the lane is.
+- A run-up is over the moment the lane is back where the tune stopped. A press from then on is a step,
+  even if it was meant for a faint beat just before.
+- A pause in a run-up leaves the lane where it is, with its faint beats, and says "Paused" in place of
+  "Get ready".
+- A run-up clears the last step's comment and splash, and doesn't say "Missed" as a faint beat goes by.
 - A terminal can't tell a held key from repeated presses, so each repeat is a step.
 - Q or Ctrl-C just after the end of the tune counts the dance, even if the result hasn't been drawn yet.
   A hold-up that covers the end of the tune still pauses it, so quitting then leaves no trace.
