@@ -120,14 +120,14 @@ pub fn Dance.strike(edit self, foot: Foot) {
 
   if @is_over() { return }
   step = Step { foot, plank: @plank }
-  verdict = @card.press(foot, @now)
+  verdict = @card.press(foot, @now, @now)
   @last_strike = Strike { step, at: @now, verdict, mugs_before: @mugs }
   @mugs.jolt(@door, step)
 }
 
 // A claim can't call a method that edits, so this makes one press on a copy.
 fn pressed_once(take card: Scorecard, foot: Foot, now: Duration) -> Scorecard {
-  _ = card.press(foot, now)
+  _ = card.press(foot, now, now)
   card
 }
 

@@ -26,11 +26,18 @@ fn Entry.distance_from(self, now: Duration) -> Duration {
   max(now - @beat.at, @beat.at - now)
 }
 
-fn Entry.is_open_to(self, foot: Foot, now: Duration) -> Bool {
+// `furthest` is as far as the tune has ever got, which is later than `now` in a run-up.
+fn Entry.is_open_to(self, foot: Foot, now: Duration, furthest: Duration) -> Bool {
   claim result
-    == (@grade is none and @beat.foot == foot and @beat.at - 150ms <= now <= @beat.at + 150ms)
+    == (@grade is none
+      and @beat.foot == foot
+      and @beat.at - 150ms <= now <= @beat.at + 150ms
+      and furthest <= @beat.at + 150ms)
 
-  @grade is none and @beat.foot == foot and @distance_from(now) <= window
+  @grade is none
+    and @beat.foot == foot
+    and @distance_from(now) <= window
+    and not @is_missed(furthest)
 }
 
 pub fn Entry.is_missed(self, now: Duration) -> Bool { @grade is none and now > @beat.at + window }
@@ -64,8 +71,9 @@ pub fn Scorecard.new(beats: [Beat]) -> Scorecard {
   Scorecard { entries: beats.map(beat => Entry { beat }) }
 }
 
-// Claims the nearest free beat for this foot, if one is within the window.
-pub fn Scorecard.press(edit self, foot: Foot, now: Duration) -> Verdict {
+// Claims the nearest free beat for this foot, if one is within the window. A beat isn't free if it
+// had been missed by `furthest`.
+pub fn Scorecard.press(edit self, foot: Foot, now: Duration, furthest: Duration) -> Verdict {
   // **One beat for each press.** The beat that the verdict names is the only one that changes.
   claim @entries.size == old @entries.size
   claim every i in 0..@entries.size {
@@ -81,16 +89,22 @@ pub fn Scorecard.press(edit self, foot: Foot, now: Duration) -> Verdict {
     if (old @entries)[i].grade is not none { @entries[i] == (old @entries)[i] }
   }
 
+  // **No second try.** Nor is a beat that the tune has left behind.
+  claim every i, entry in old @entries {
+    if furthest > entry.beat.at + 150ms { @entries[i] == entry }
+  }
+
   // A press claims a beat exactly when one is open to it.
   claim match result {
-    :claimed(index, _) => index < @entries.size and (old @entries)[index].is_open_to(foot, now)
-    :stray => every entry in old @entries { not entry.is_open_to(foot, now) }
+    :claimed(index, _) =>
+      index < @entries.size and (old @entries)[index].is_open_to(foot, now, furthest)
+    :stray => every entry in old @entries { not entry.is_open_to(foot, now, furthest) }
   }
 
   // It's the nearest of those, and the first on the card if two are equally near.
   claim if result is :claimed(index, _) {
     every i, rival in old @entries {
-      if i != index and rival.is_open_to(foot, now) {
+      if i != index and rival.is_open_to(foot, now, furthest) {
         (@entries[index].distance_from(now), index) < (rival.distance_from(now), i)
       }
     }
@@ -105,7 +119,7 @@ pub fn Scorecard.press(edit self, foot: Foot, now: Duration) -> Verdict {
   claim if result is :stray { @timing_score == max(old @timing_score - 20, 0) }
   claim @strays == old @strays + if result is :stray { 1 } else { 0 }
 
-  index = @nearest_open_beat(foot, now) else {
+  index = @nearest_open_beat(foot, now, furthest) else {
     @strays += 1
     @timing_score = max(@timing_score - stray_cost, 0)
     return :stray
@@ -118,10 +132,10 @@ pub fn Scorecard.press(edit self, foot: Foot, now: Duration) -> Verdict {
 }
 
 // Of two beats that are equally near, this picks the first, whose window closes sooner.
-fn Scorecard.nearest_open_beat(self, foot: Foot, now: Duration) -> Size? {
+fn Scorecard.nearest_open_beat(self, foot: Foot, now: Duration, furthest: Duration) -> Size? {
   index = try @entries.find_min_by(entry => {
-    (not entry.is_open_to(foot, now), entry.distance_from(now))
+    (not entry.is_open_to(foot, now, furthest), entry.distance_from(now))
   })
 
-  if @entries[index].is_open_to(foot, now) { index } else { none }
+  if @entries[index].is_open_to(foot, now, furthest) { index } else { none }
 }

@@ -2,10 +2,13 @@ fn card_of(beats: [(Duration, Foot)]) -> Scorecard {
   Scorecard.new(beats.map(((at, foot)) => Beat { at, foot }))
 }
 
+// A press outside a run-up.
+fn Scorecard.press_at(edit self, foot: Foot, now: Duration) -> Verdict { @press(foot, now, now) }
+
 // The score for one press that's this many milliseconds late for a lone beat.
 fn score_when_late_by(ms: Int) -> Int {
   var card = card_of([(1s, :heel)])
-  _ = card.press(:heel, 1s + Duration.from_ms(ms))
+  _ = card.press_at(:heel, 1s + Duration.from_ms(ms))
   card.timing_score
 }
 
@@ -26,32 +29,43 @@ test score_when_late_by {
 
 test "a second press can't claim the same beat, or improve its grade" {
   var card = card_of([(1s, :heel)])
-  expect card.press(:heel, 880ms) == :claimed(0, :ragged)
-  expect card.press(:heel, 1s) == :stray
+  expect card.press_at(:heel, 880ms) == :claimed(0, :ragged)
+  expect card.press_at(:heel, 1s) == :stray
   expect card.entries[0].grade == :ragged and card.timing_score == 10
 }
 
 test "a press between two beats claims only the nearer, or the first if they tie" {
   var card = card_of([(1s, :toe), (1200ms, :toe)]), tied = card_of([(1s, :toe), (1200ms, :toe)])
-  expect card.press(:toe, 1101ms) == :claimed(1, :good) and card.entries[0].grade is none
-  expect tied.press(:toe, 1100ms) == :claimed(0, :good)
-  expect tied.press(:toe, 1100ms) == :claimed(1, :good)
+  expect card.press_at(:toe, 1101ms) == :claimed(1, :good) and card.entries[0].grade is none
+  expect tied.press_at(:toe, 1100ms) == :claimed(0, :good)
+  expect tied.press_at(:toe, 1100ms) == :claimed(1, :good)
 }
 
 test "the wrong foot claims nothing, and leaves the beat free" {
   var card = card_of([(1s, :heel)])
-  expect card.press(:toe, 1s) == :stray
-  expect card.press(:heel, 1s) == :claimed(0, :perfect)
+  expect card.press_at(:toe, 1s) == :stray
+  expect card.press_at(:heel, 1s) == :claimed(0, :perfect)
 }
 
 test "strays don't take the score below zero, even with no beats" {
   var card = card_of([])
-  expect card.press(:toe, 0s) == :stray and card.timing_score == 0
+  expect card.press_at(:toe, 0s) == :stray and card.timing_score == 0
 }
 
 test "a beat is missed once it's too late to claim" {
   entry = Entry { beat: Beat { at: 1s, foot: :toe } }
   expect not entry.is_missed(1150ms) and entry.is_missed(1151ms)
+}
+
+test "a beat that has been missed can't be claimed by going back to it" {
+  (furthest, verdict) = each((1150ms, Verdict.claimed(0, :perfect)), (1150ms + 1us, Verdict.stray))
+  var card = card_of([(1s, :heel)])
+  expect card.press(:heel, 1s, furthest) == verdict
+}
+
+test "a missed beat doesn't keep a press from a free one that's further away" {
+  var card = card_of([(1s, :toe), (1200ms, :toe)])
+  expect card.press(:toe, 1060ms, furthest: 1180ms) == :claimed(1, :ragged)
 }
 
 // These times are close enough together for windows to overlap, and come in any order.
@@ -71,7 +85,7 @@ test "presses agree with a plain model" (
       if gap < (best?.0 else 99) { best = (gap, index) }
     }
 
-    _ = card.press(foot, 10ms * now)
+    _ = card.press_at(foot, 10ms * now)
     if best is some((gap, index)) {
       claimed.add(index)
       score += if gap <= 5 { 100 } else if gap <= 10 { 60 } else { 30 }
