@@ -5,11 +5,15 @@ import ./scorecard { Scorecard, Verdict, window }
 import ./tune { Tune }
 
 const starting_plank = 2
+const run_up_length = 2s
 
 pub type Direction = up | down
 
 // A step that has been taken, kept so that the screen can show it for a moment.
 pub data Strike { step: Step, at: Duration, verdict: Verdict, mugs_before: Mugs }
+
+// A press in a run-up that was only to find the pace, kept for the same reason.
+data Tap { foot: Foot, at: Duration }
 
 pub type Dance {
   pub readonly door: Door,
@@ -17,9 +21,17 @@ pub type Dance {
   pub readonly card: Scorecard,
   pub readonly mugs: Mugs,
   pub readonly plank: Plank = starting_plank,
+  // The furthest point that the tune has reached. It waits there during a run-up.
   pub readonly now: Duration = 0s,
+  // How far the lane is behind that point, which is 0s except in a run-up.
+  pub readonly run_up_left: Duration = 0s,
+  // These two are timed by the lane.
   pub readonly last_strike: Strike? = none,
+  last_tap: Tap? = none,
 }
+  // **The lane is never more than two seconds back,** however many run-ups there have been.
+  claim @now - 2s <= @lane_time() <= @now and 0s <= @run_up_left <= 2s
+
   // The beats on the card are the tune's own.
   claim @card.entries.size == @tune.beats.size
     and every i, beat in @tune.beats { @card.entries[i].beat == beat }
@@ -27,13 +39,15 @@ pub type Dance {
   // **Nothing is undone,** by these methods or by any that's added later.
   claim every method { undoes_nothing(old self, self) }
 
-// The door and the tune are the same, claimed beats have kept their grades, and fallen mugs are
-// down.
+// The door and the tune are the same, claimed beats have kept their grades, missed beats haven't
+// been claimed, and fallen mugs are down.
 spec fn undoes_nothing(earlier: Dance, later: Dance) -> Bool {
   later.door == earlier.door
     and later.tune == earlier.tune
     and every i, entry in earlier.card.entries {
-      if entry.grade is not none { later.card.entries.get(i) == entry }
+      if entry.grade is not none or earlier.now > entry.beat.at + 150ms {
+        later.card.entries.get(i) == entry
+      }
     }
     and every plank, mug in earlier.mugs.by_plank {
       if mug is :spilled(_) { later.mugs.by_plank[plank] == mug }
@@ -42,7 +56,10 @@ spec fn undoes_nothing(earlier: Dance, later: Dance) -> Bool {
 
 pub fn Dance.new(door: Door, tune: Tune) -> Dance {
   // A dance begins with all six mugs aboard and nothing scored.
-  claim result.door == door and result.tune == tune and result.now == 0s
+  claim result.door == door
+    and result.tune == tune
+    and result.now == 0s
+    and result.run_up_left == 0s
   claim result.mugs.by_plank.all(mug => mug is :standing(_))
   claim result.card.timing_score == 0 and result.card.strays == 0
   claim result.card.entries.all(entry => entry.grade is none)
@@ -53,11 +70,47 @@ pub fn Dance.new(door: Door, tune: Tune) -> Dance {
 // The last beat's window stays open to its end, even if the tune stops sooner.
 pub fn Dance.is_over(self) -> Bool { @now > @tune.length + window }
 
+pub fn Dance.is_in_run_up(self) -> Bool { @run_up_left > 0s }
+
+// The point in the tune that's at the mark.
+pub fn Dance.lane_time(self) -> Duration {
+  claim result == @now - @run_up_left
+
+  @now - @run_up_left
+}
+
+// Takes the lane back from the furthest point, even if it's partway through another run-up.
+pub fn Dance.start_run_up(edit self) {
+  // Nothing is taken back but the lane, which stops at the start of the tune.
+  claim identical(self, Dance {
+    ..old self,
+    run_up_left: @run_up_left,
+    last_strike: none,
+    last_tap: none,
+  })
+
+  claim if @now >= 0s { @lane_time() == max(@now - 2s, 0s) }
+
+  @run_up_left = @now.clamp(0s, run_up_length)
+
+  // The lane is going back to before these, so they would show for the whole run-up.
+  (@last_strike, @last_tap) = (none, none)
+}
+
+// The time goes to any run-up first, and the rest to the tune.
 pub fn Dance.advance(edit self, time: Duration) {
   // Time alone moves no mug and claims no beat.
-  claim identical(self, Dance { ..old self, now: old @now + time })
+  claim identical(self, Dance { ..old self, now: @now, run_up_left: @run_up_left })
+  claim if old @run_up_left == 0s { @now == old @now + time and @run_up_left == 0s }
 
-  @now += time
+  // The lane keeps its usual speed, and the tune moves only once the lane has caught up with it.
+  claim if time >= 0s and @now >= 0s and old @now >= 0s {
+    @lane_time() == (old self).lane_time() + time and @now == max(old @now, @lane_time())
+  }
+
+  caught_up = time.clamp(0s, @run_up_left)
+  @run_up_left -= caught_up
+  @now += time - caught_up
 }
 
 // Moves the dancer over by one plank, unless that would be off the door.
@@ -72,11 +125,28 @@ pub fn Dance.shift(edit self, direction: Direction) {
   }
 }
 
-// Brings a foot down on the plank that the dancer is on.
+// Whether the lane is within 150 ms of a beat for this foot that's neither claimed nor missed.
+spec fn Dance.is_in_time(self, foot: Foot) -> Bool {
+  any entry in @card.entries {
+    entry.grade is none
+      and entry.beat.foot == foot
+      and entry.beat.at - 150ms <= @lane_time() <= entry.beat.at + 150ms
+      and @now <= entry.beat.at + 150ms
+  }
+}
+
+// Brings a foot down on the plank that the dancer is on. In a run-up that's only a tap, unless it's
+// in time for a free beat, which a pause must never cost the player.
 pub fn Dance.strike(edit self, foot: Foot) {
+  spec is_tap = old @run_up_left > 0s and not (old self).is_in_time(foot)
+  spec is_step = not (is_tap or (old self).is_over())
+
+  // **A tap is free.** It earns nothing, costs nothing, isn't a stray and jolts no mug.
+  claim if is_tap { identical(self, Dance { ..old self, last_tap: @last_tap }) }
+
   // **Same step, same hop,** whatever the time is, and whether or not a beat is claimed.
   claim identical(@door, old @door) and @plank == old @plank
-  claim if not (old self).is_over() {
+  claim if is_step {
     every plank in 0..plank_count {
       @mugs.by_plank[plank]
         == (old @mugs).by_plank[plank].after_hop(@door.hop(Step { foot, plank: @plank }, plank))
@@ -84,8 +154,8 @@ pub fn Dance.strike(edit self, foot: Foot) {
   }
 
   // One strike is one press, with this foot and at this time, so no two beats change.
-  claim @now == old @now
-  claim if not (old self).is_over() { @card == pressed_once(old @card, foot, @now) }
+  claim @now == old @now and @run_up_left == old @run_up_left
+  claim if is_step { @card == pressed_once(old @card, foot, @lane_time(), @now) }
   claim @card.entries.size == old @card.entries.size
   claim every i in 0..@card.entries.size {
     every j in 0..i {
@@ -102,32 +172,34 @@ pub fn Dance.strike(edit self, foot: Foot) {
   claim every entry in (old @card).entries {
     if entry.grade is none
         and entry.beat.foot == foot
-        and @now - 150ms <= entry.beat.at <= @now + 150ms {
+        and @now - 150ms <= entry.beat.at <= @lane_time() + 150ms {
       @card.strays == old @card.strays
     }
   }
 
   // Such a strike always adds to the score, and no other strike does.
   claim (@card.timing_score > old @card.timing_score)
-    == (not (old self).is_over() and any entry in (old @card).entries {
-      entry.grade is none
-        and entry.beat.foot == foot
-        and entry.beat.at - 150ms <= @now <= entry.beat.at + 150ms
-    })
+    == (not (old self).is_over() and (old self).is_in_time(foot))
 
   // The result is final once the tune has ended.
   claim if (old self).is_over() { identical(self, old self) }
 
   if @is_over() { return }
+  at = @lane_time()
+  if @is_in_run_up() and not @card.has_open_beat(foot, at, @now) {
+    @last_tap = Tap { foot, at }
+    return
+  }
+
   step = Step { foot, plank: @plank }
-  verdict = @card.press(foot, @now, @now)
-  @last_strike = Strike { step, at: @now, verdict, mugs_before: @mugs }
+  verdict = @card.press(foot, at, @now)
+  @last_strike = Strike { step, at, verdict, mugs_before: @mugs }
   @mugs.jolt(@door, step)
 }
 
 // A claim can't call a method that edits, so this makes one press on a copy.
-fn pressed_once(take card: Scorecard, foot: Foot, now: Duration) -> Scorecard {
-  _ = card.press(foot, now, now)
+fn pressed_once(take card: Scorecard, foot: Foot, now: Duration, furthest: Duration) -> Scorecard {
+  _ = card.press(foot, now, furthest)
   card
 }
 
@@ -135,7 +207,13 @@ fn pressed_once(take card: Scorecard, foot: Foot, now: Duration) -> Scorecard {
 // none after that, or its splash would hang in the air.
 pub fn Dance.strike_within(self, time: Duration) -> Strike? {
   strike = try @last_strike
-  if @now - strike.at < time and not @is_over() { strike } else { none }
+  if @lane_time() - strike.at < time and not @is_over() { strike } else { none }
+}
+
+// The foot of the latest tap, if that was less than `time` ago.
+pub fn Dance.tap_within(self, time: Duration) -> Foot? {
+  tap = try @last_tap
+  if @lane_time() - tap.at < time { tap.foot } else { none }
 }
 
 pub fn Dance.score(self) -> Int {

@@ -41,3 +41,60 @@ test "the dance ends with the tune, and a strike after that does nothing" {
   dance.strike(:heel)
   expect dance.is_over() and dance.last_strike is none
 }
+
+// The tune has got this far with no step, and a run-up has just begun.
+fn run_up_from(furthest: Duration) -> Dance {
+  var dance = short_dance()
+  dance.advance(furthest)
+  dance.start_run_up()
+  dance
+}
+
+fn Dance.strike_at(edit self, foot: Foot, time: Duration) {
+  @advance(time - @lane_time())
+  @strike(foot)
+}
+
+test "a run-up begins two seconds back, or at the start of the tune" {
+  (furthest, start) = each((0s, 0s), (1s, 0s), (2s, 0s), (3900ms, 1900ms))
+  var dance = run_up_from(furthest)
+  expect dance.lane_time() == start and dance.is_in_run_up() == (furthest > 0s)
+  dance.advance((furthest - start) / 2)
+  dance.start_run_up()
+  expect dance.lane_time() == start and dance.now == furthest
+}
+
+test "the tune waits for the lane, and takes the time that's left over" {
+  var dance = run_up_from(3s)
+  dance.advance(2s - 1us)
+  expect dance.is_in_run_up() and dance.now == 3s
+  dance.advance(100ms + 1us)
+  expect not dance.is_in_run_up() and dance.now == 3100ms and dance.lane_time() == 3100ms
+}
+
+test "a tap changes nothing, on a missed beat, on the wrong foot or too soon for a free beat" {
+  var dance = run_up_from(3500ms)
+  before = dance
+  (foot, time) = each((Foot.heel, 3s), (Foot.heel, 3500ms - 1us), (Foot.toe, 3350ms - 1us))
+  dance.strike_at(foot, time)
+  expect dance.card == before.card and dance.mugs == before.mugs and dance.last_strike is none
+  expect dance.tap_within(1us) == foot
+}
+
+test "a press in a run-up that's in time for a free beat is a step like any other" {
+  (furthest, time) = each((2900ms, 2850ms), (3s, 2990ms), (3150ms, 3s), (3150ms, 3140ms))
+  var paused = run_up_from(furthest), unpaused = short_dance()
+  paused.strike_at(:heel, time)
+  unpaused.strike_at(:heel, time)
+  expect paused.card.entries[0].grade is not none
+  expect paused.card == unpaused.card and paused.mugs == unpaused.mugs
+}
+
+test "a beat that was claimed in one run-up is only tapped in the next" {
+  var dance = run_up_from(3100ms)
+  dance.strike_at(:heel, 2860ms)
+  before = dance
+  dance.start_run_up()
+  dance.strike_at(:heel, 3s)
+  expect dance.card == before.card and dance.mugs == before.mugs and dance.card.timing_score == 30
+}

@@ -131,6 +131,10 @@ pub fn Scorecard.press(edit self, foot: Foot, now: Duration, furthest: Duration)
   :claimed(index, grade)
 }
 
+pub fn Scorecard.has_open_beat(self, foot: Foot, now: Duration, furthest: Duration) -> Bool {
+  @entries.any(entry => entry.is_open_to(foot, now, furthest))
+}
+
 // Of two beats that are equally near, this picks the first, whose window closes sooner.
 fn Scorecard.nearest_open_beat(self, foot: Foot, now: Duration, furthest: Duration) -> Size? {
   index = try @entries.find_min_by(entry => {
