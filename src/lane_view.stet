@@ -36,12 +36,13 @@ table color_for(foot: Foot) -> Color {
 pub fn draw(edit frame: Frame, dance: Dance) {
   draw_rails(edit frame, dance)
   for foot in Foot.all {
-    is_down = dance.strike_within(flash_time)?.step.foot == foot
+    is_down =
+      dance.strike_within(flash_time)?.step.foot == foot or dance.tap_within(flash_time) == foot
     frame.put(2, row_for(foot), foot.name, Style { color: color_for(foot), bold: true })
     frame.put(mark_column - 2, row_for(foot), "┃   ┃", Style { bold: true, reverse: is_down })
   }
 
-  for entry in dance.card.entries { draw_beat(edit frame, entry, dance.now) }
+  for entry in dance.card.entries { draw_beat(edit frame, entry, dance) }
   if comment(dance) is some((text, color)) {
     frame.put(mark_column - 3, comment_row, text, Style { color, bold: true })
   }
@@ -61,7 +62,7 @@ fn draw_rails(edit frame: Frame, dance: Dance) {
   // Bar lines are counted back from the end, so that they run through the lead-in too.
   var bar_start = dance.tune.length
   while bar_start >= 0s {
-    if column_for(bar_start, dance.now) is some(column) {
+    if column_for(bar_start, dance.lane_time()) is some(column) {
       for offset, line in ["┬", "│", "│", "┴"] { frame.put(column, top_row + offset, line, faint) }
     }
 
@@ -72,10 +73,16 @@ fn draw_rails(edit frame: Frame, dance: Dance) {
   frame.put(mark_column - 2, bottom_row, "┗━▲━┛", Style { bold: true })
 }
 
-fn draw_beat(edit frame: Frame, entry: Entry, now: Duration) {
-  column = column_for(entry.beat.at, now) else return
+fn draw_beat(edit frame: Frame, entry: Entry, dance: Dance) {
+  column = column_for(entry.beat.at, dance.lane_time()) else return
   foot = entry.beat.foot
-  if entry.is_missed(now) {
+  is_missed = entry.is_missed(dance.now)
+  if dance.is_in_run_up() and (is_missed or entry.grade is not none) {
+    frame.put(column - 1, row_for(foot), token_for(foot), Style {
+      color: color_for(foot),
+      dim: true,
+    })
+  } else if is_missed {
     frame.put(column, row_for(foot), "x", Style { color: :red })
   } else if entry.grade is none {
     style = Style { color: :numbered(16), background: color_for(foot), bold: true }
@@ -83,10 +90,13 @@ fn draw_beat(edit frame: Frame, entry: Entry, now: Duration) {
   }
 }
 
-// What to say about the latest step, or about a beat that has slipped by since.
+// What to say about the latest step, or about a beat that has slipped by since. None slips by in a
+// run-up.
 fn comment(dance: Dance) -> (Text, Color)? {
   missed = dance.card.entries.last_where(entry => {
-    entry.is_missed(dance.now) and dance.now - entry.beat.at < comment_time
+    not dance.is_in_run_up()
+      and entry.is_missed(dance.now)
+      and dance.now - entry.beat.at < comment_time
   })
 
   strike = dance.strike_within(comment_time)

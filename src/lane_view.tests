@@ -1,0 +1,78 @@
+import ./level { Level }
+
+// The style of the cell at this column and row.
+fn style_at(frame: Frame, column: Int, row: Int) -> Style {
+  var end = 0
+  for run in frame.runs()[row] {
+    end += run.text.char_count()
+    if column < end { return run.style }
+  }
+
+  Style {}
+}
+
+// The beat that's at the mark in this foot's row, such as "[D]" or "faint [D]", or "" if there's
+// none.
+pub fn beat_at_mark(frame: Frame, foot: Foot) -> Text {
+  if not frame.text().lines()[row_for(foot)].contains("┃{token_for(foot)}┃") { return "" }
+  if style_at(frame, mark_column, row_for(foot)).dim {
+    "faint {token_for(foot)}"
+  } else {
+    token_for(foot)
+  }
+}
+
+pub fn is_mark_lit(frame: Frame, foot: Foot) -> Bool {
+  style_at(frame, mark_column - 2, row_for(foot)).reverse
+}
+
+fn picture(dance: Dance) -> Frame {
+  var frame = Frame.new((80, 24))
+  draw(edit frame, dance)
+  frame
+}
+
+// Door 1, with a heel at 3.0 s that's claimed, a toe at 3.6 s that's missed and a heel at 4.2 s.
+fn danced_to(furthest: Duration) -> Dance {
+  level = Level { number: 1 }
+  var dance = Dance.new(level.door(), level.tune())
+  dance.advance(3s)
+  dance.strike(:heel)
+  dance.advance(furthest - 3s)
+  dance
+}
+
+test "in a run-up, claimed and missed beats are faint, and a free one looks as ever" {
+  (time, foot, beat) =
+    each((3s, Foot.heel, "faint [D]"), (3600ms, Foot.toe, "faint (F)"), (4200ms, Foot.heel, "[D]"))
+
+  var dance = danced_to(4300ms)
+  dance.start_run_up()
+  dance.advance(time - 2300ms)
+  expect beat_at_mark(picture(dance), foot) == beat
+  expect picture(dance).text().lines()[comment_row].is_blank()
+}
+
+test "the bar lines go back with the beats" {
+  var dance = danced_to(5s)
+  dance.start_run_up()
+  expect picture(dance).runs()[top_row] == picture(danced_to(3s)).runs()[top_row]
+}
+
+test "after a run-up, the lane looks as it did when the tune stopped" {
+  stopped = danced_to(3800ms)
+  var dance = copy stopped
+  dance.start_run_up()
+  dance.advance(2s)
+  expect picture(dance).runs() == picture(stopped).runs()
+}
+
+test "a tap lights its own mark for a moment, and a step from before the run-up doesn't" {
+  var dance = danced_to(3s)
+  dance.start_run_up()
+  expect not is_mark_lit(picture(dance), :heel) and not picture(dance).text().contains("Perfect")
+  dance.strike(:toe)
+  expect is_mark_lit(picture(dance), :toe) and not is_mark_lit(picture(dance), :heel)
+  if each(false, true) { dance.start_run_up() } else { dance.advance(flash_time) }
+  expect not is_mark_lit(picture(dance), :toe)
+}
