@@ -102,8 +102,10 @@ spec fn App.has_book_at(self, clock: Duration, later: App) -> Bool {
     and is_recorded(later.book, @book, @level.number, @dance.card.timing_score * standing)
 }
 
-// The dance after one command, in this phase. Only a shift or a strike does anything to it.
+// The dance after one command, in this phase. Only a shift, a strike or carrying on from a pause
+// does anything to it.
 spec fn dance_after(dance: Dance, command: Command, phase: Phase) -> Dance {
+  if command is :start_or_pause and phase is :paused { return with_run_up(dance) }
   if command is :strike(foot) and phase is :dancing { return struck_once(dance, foot) }
   if command is :shift(direction) and phase is :ready | :dancing {
     return shifted_once(dance, direction)
@@ -224,7 +226,7 @@ pub fn App.apply(edit self, command: Command, clock: Duration) {
   // Each of those begins afresh. Otherwise **one command is at most one step,** at its own time.
   claim if begins_afresh {
     @phase is :ready and @dance == Dance.new(@level.door(), @level.tune()) and @back_at is none
-  } else if in_book {
+  } else if in_book or is_dropped {
     @dance == old @dance and @clock == clock
   } else {
     @dance == dance_after((old self).dance_at(clock), command, phase) and @clock == clock
@@ -258,7 +260,11 @@ pub fn App.apply(edit self, command: Command, clock: Duration) {
   match (command, @phase) {
     (:shift(direction), :ready | :dancing) => @dance.shift(direction)
     (:strike(foot), :dancing) => @dance.strike(foot)
-    (:start_or_pause, :ready | :paused) => @phase = :dancing
+    (:start_or_pause, :ready) => @phase = :dancing
+    (:start_or_pause, :paused) => {
+      @dance.start_run_up()
+      @phase = :dancing
+    }
     (:start_or_pause, :dancing) => @phase = :paused
     (:retry, :paused | :finished) => @bring_out(@level)
     (:bring_door, :finished) => @bring_out(@level.next())
@@ -282,6 +288,11 @@ fn App.apply_in_book(edit self, command: Command, selected: Level) {
 // A claim can't call a method that edits, so these make one call on a copy.
 fn advanced(take dance: Dance, time: Duration) -> Dance {
   dance.advance(time)
+  dance
+}
+
+fn with_run_up(take dance: Dance) -> Dance {
+  dance.start_run_up()
   dance
 }
 

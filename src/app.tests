@@ -77,9 +77,12 @@ test "a pause stops the tune, the dancer and the mugs" {
   before = app.dance
   app.apply(:strike(:heel), 3s)
   app.apply(:shift(:up), 4s)
-  app.apply(:start_or_pause, 1h)
+  app.tick(1h)
   expect app.dance == before
-  app.run_and_apply(:strike(:heel), 1h + 1s)
+  app.apply(:start_or_pause, 1h)
+  app.run_until(1h + 2s)
+  expect app.dance == before
+  app.run_and_apply(:strike(:heel), 1h + 3s)
   expect app.dance.score() == 600
 }
 

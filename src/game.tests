@@ -13,11 +13,14 @@ type Model {
   // The door that's selected, while the book is open.
   selected: Int? = none,
   phase: Phase = :ready,
+  // Where the lane is, and the furthest that it has been.
   now: Duration = 0s,
+  furthest: Duration = 0s,
   plank: Int = 2,
   // How far each mug is from its own end, or none once it has fallen.
   insets: List<Int?> = [192, 192, 192, 192, 192, 192],
   claimed: Set<Int> = Set(),
+  missed: Set<Int> = Set(),
   timing: Int = 0,
   // How much longer keys are dropped for, after a hold-up.
   deaf_for: Duration = 0s,
@@ -41,6 +44,11 @@ fn Model.wait(edit self, time: Duration) {
   @deaf_for -= time
   if @phase is not :dancing { return }
   @now += time
+  @furthest = max(@furthest, @now)
+  for index, beat in @level().tune().beats {
+    if @now > beat.at + 150ms and not @claimed.has(index) { @missed.add(index) }
+  }
+
   if @now > @level().tune().length + 150ms {
     @phase = :finished
     @results.push((@door, @timing * @mugs()))
@@ -76,7 +84,8 @@ fn Model.press(edit self, key: Char) {
     (:ready | :dancing, 'j') => @plank = min(@plank + 1, 5)
     (:dancing, 'd') => @step(:heel, 8)
     (:dancing, 'f') => @step(:toe, 4)
-    (:ready | :paused, ' ') => @phase = :dancing
+    (:ready, ' ') => @phase = :dancing
+    (:paused, ' ') => (@phase, @now) = (:dancing, max(@furthest - 2s, 0s))
     (:dancing, ' ') => @phase = :paused
     (:paused | :finished, 'r') => self = Model { door: @door, results: @results }
     (:finished, '\r') => self = Model { door: @door + 1, results: @results }
@@ -85,20 +94,20 @@ fn Model.press(edit self, key: Char) {
 }
 
 fn Model.step(edit self, foot: Foot, force: Int) {
+  var nearest: Int? = none, least_gap = 151
+  for index, beat in @level().tune().beats {
+    gap = (beat.at - @now).ms().abs()
+    is_free = not (@claimed.has(index) or @missed.has(index))
+    if beat.foot == foot and is_free and gap < least_gap { (nearest, least_gap) = (index, gap) }
+  }
+
+  if nearest is none and @now < @furthest { return }  // It's only a tap.
   hop = force * (@door + 3)
   @walk(@plank, hop)
   for brace in @level().door().braces {
     passed_on = if brace.kind is :batten { hop / 2 } else { -hop / 2 }
     if brace.upper == @plank { @walk(brace.lower, passed_on) }
     if brace.lower == @plank { @walk(brace.upper, passed_on) }
-  }
-
-  var nearest: Int? = none, least_gap = 151
-  for index, beat in @level().tune().beats {
-    gap = (beat.at - @now).ms().abs()
-    if beat.foot == foot and not @claimed.has(index) and gap < least_gap {
-      (nearest, least_gap) = (index, gap)
-    }
   }
 
   if nearest is some(index) {
@@ -134,7 +143,8 @@ fn expect_agreement(edit game: Game, model: Model) {
   dance = game.app.dance
   insets =
     dance.mugs.by_plank.map(mug => if mug is :standing(inset) { some(Int(inset)) } else { none })
-  expect (game.app.phase, dance.now, dance.plank) == (model.phase, model.now, model.plank)
+  expect (game.app.phase, dance.now, dance.plank) == (model.phase, model.furthest, model.plank)
+  expect dance.lane_time() == model.now
   expect insets == model.insets
   book = game.app.book
   for number in 1..=book.bests.size + 2 {
@@ -160,6 +170,7 @@ fn expect_screen_of(model: Model, screen: Str) {
   header = screen.lines()[0].trim()
   expect header.starts_with("Door {model.door}: ") and header.ends_with(tally)
   expect screen.count("███⊃") == mugs and screen.count("≈≈") == 6 - mugs
+  expect screen.contains("Get ready") == (model.phase is :dancing and model.now < model.furthest)
   match model.phase {
     :ready => {
       expect screen.contains(model.level().tune().title)
@@ -223,6 +234,9 @@ test "in any phase, a stop on either side of each limit matches the model" {
   var game = Game(), model = Model(1)
   (keys, wait) = each(("", 0s), ("b", 0s), (" ", 3s), (" d ", 1s), (" ", 1m))
   play_both(edit game, edit model, keys, wait)
+
+  // a run-up
+  if keys == " " and each(false, true) { play_both(edit game, edit model, "  ", 1600ms) }
   stop_both(edit game, edit model, each(500ms, 500ms + 1us, 1m))
   play_both(edit game, edit model, "", each(0s, 250ms - 1us, 250ms))
   play_both(edit game, edit model, each(Press.all).keys, 100ms)
@@ -233,8 +247,25 @@ test "Space carries on after a Ctrl-Z that was typed during a stop" {
   play_both(edit game, edit model, " ", 2900ms)
   stop_both(edit game, edit model, 1m, "\x1a")
   play_both(edit game, edit model, "", 1s)
-  play_both(edit game, edit model, " ", 100ms)
+  play_both(edit game, edit model, " ", 2100ms)
   expect game.app.phase is :dancing and game.app.dance.now == 3s
+}
+
+// Presses are this far apart, so that they crowd round the end of a run-up.
+type GapMs = Int where 20 <= it <= 160
+type Flurry = List<(Foot, GapMs)> where it.size <= 5
+type Flurries = List<Flurry> where it.size <= 3
+
+test "presses around the ends of run-ups match the model" (door: StartingDoor, flurries: Flurries) {
+  var game = Game(door: door), model = Model(door)
+  play_both(edit game, edit model, " ", 3s)
+  for flurry in flurries {
+    play_both(edit game, edit model, "  ", 1800ms)
+    for (foot, ms) in flurry {
+      play_both(edit game, edit model, "", Duration.from_ms(ms))
+      play_both(edit game, edit model, if foot is :heel { "d" } else { "f" })
+    }
+  }
 }
 
 test "an evening of eight doors, each paused, started again and then played out" {

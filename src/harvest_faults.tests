@@ -102,7 +102,7 @@ test "a game that's stuck in its save holds another up for under two seconds" wi
     stuck.signal(:stop)
     expect_next_start(2, ["1,200", "-", "1,200"])
 
-    play(other, " ", 200ms)
+    play(other, " ", 2200ms)  // The tune ends 150 ms after the run-up.
     play(other, keys, 1950ms)
     if keys.is_empty() {
       expect screen(other).contains("= 1,800") and screen(other).contains(warning)

@@ -51,7 +51,7 @@ test "a stop pauses the dance where it was, and Space carries on" with scenarios
     expect screen(game).contains("Paused") and screen(game).contains("timing 200 × 6 mugs")
     expect door_rows(game) == before
 
-    play(game, " ", 500ms)
+    play(game, " ", 2500ms)
     play(game, "d")
     expect screen(game).contains("Perfect!") and screen(game).contains("timing 300 × 6 mugs")
   })

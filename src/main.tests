@@ -76,9 +76,9 @@ test "Ctrl-Z pauses the dance, however soon it's brought back" {
   Stdin.after(2440ms, each("", " ", "r"))
   Stdin.after(3200ms, " ")
 
-  // The first beat is 3 s into the tune, of which 1 s had been played.
-  Stdin.after(5200ms, "d")
-  Stdin.after(5300ms, "q")
+  // The first beat is 3 s into the tune, and the run-up goes back to the start.
+  Stdin.after(6200ms, "d")
+  Stdin.after(6300ms, "q")
   expect main() == 0 and Terminal.set_input_mode(mode: :stopped) called
   expect Stdout.out.contains("Paused") and last_screen().contains("timing 100 × 6 mugs")
 }
@@ -110,7 +110,8 @@ FreezingOutput is Stdout {
 type Cause = frozen_terminal | sleeping_machine
 
 // Hits the first two beats, and is held up at 3.7 s with these keys waiting. A second after coming
-// back it presses Space, and then hits the third beat, which has to be half a second away.
+// back it presses Space, and then hits the third beat, which has to be half a second after
+// the run-up.
 fn expect_no_loss(cause: Cause, time: Duration, waiting_keys: Str) {
   run_as_written()
 
@@ -121,8 +122,8 @@ fn expect_no_loss(cause: Cause, time: Duration, waiting_keys: Str) {
   Stdin.after(4600ms, "f")
   Stdin.after(4800ms, waiting_keys)
   Stdin.after(5700ms + frozen, " ")
-  Stdin.after(6200ms + frozen, "d")
-  Stdin.after(7100ms + frozen, "q")
+  Stdin.after(8200ms + frozen, "d")
+  Stdin.after(9100ms + frozen, "q")
   from = Clock.monotonic() + 4700ms
   with Stdout = FreezingOutput { from, until: from + frozen } {
     exit_code = tasks.cancel_when(

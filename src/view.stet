@@ -11,6 +11,7 @@ const frame_period = 20ms
 const stage_columns = 80
 const stage_rows = 24
 const flag_count = 26
+const banner = Style { bold: true, reverse: true }
 
 // This runs again after every key or timer, so the state changes only inside a handler.
 pub fn show(edit app: App) {
@@ -145,10 +146,15 @@ fn draw_barn(edit frame: Frame, app: App) {
   )
   match app.phase {
     :ready => notice_view.draw_welcome(edit frame, app)
-    :dancing => lane_view.draw(edit frame, app.dance)
+    :dancing => {
+      lane_view.draw(edit frame, app.dance)
+      if app.dance.is_in_run_up() {
+        notice_view.put_centered(edit frame, 2, " Get ready ", banner)
+      }
+    }
     :paused => {
       lane_view.draw(edit frame, app.dance)
-      notice_view.put_centered(edit frame, 2, " Paused ", Style { bold: true, reverse: true })
+      notice_view.put_centered(edit frame, 2, " Paused ", banner)
     }
     :finished => notice_view.draw_result(edit frame, app)
   }
