@@ -8,10 +8,14 @@ pub fn Game.new(size: (Int, Int) = (80, 24), door: Int = 1) -> Game {
   Game { app: app_on(door), session: ui.Session.new(size) }
 }
 
-pub fn Game.screen(edit self) -> Text {
+pub fn Game.frame(edit self) -> Frame {
   edit app = @app
-  @session.render((edit provider) => with ui.View = edit provider { show(edit app) }).text()
+  @session.render((edit provider) => with ui.View = edit provider { show(edit app) })
 }
+
+pub fn Game.screen(edit self) -> Text { @frame().text() }
+
+pub fn Game.resize(edit self, size: (Int, Int)) { @session.resize(size) }
 
 // A Session takes no more keys after Ctrl-Z. So `fg` is a new one, with the same size and clock.
 fn Game.bring_back(edit self) {

@@ -70,6 +70,12 @@ fn suspend_and_resume(terminal: net.Conn) {
   _ = tasks.sleep(1s)
   terminal.add(" ".bytes)
   wait_for(terminal, edit screen, "D heel")
+
+  // "Missed" can't show again until the real clock has played the run-up out.
+  wait_for(terminal, edit screen, "Missed")
+  terminal.add("  ".bytes)
+  wait_for(terminal, edit screen, "Get ready")
+  wait_for(terminal, edit screen, "Missed")
 }
 
 const book_path = "state/dancing-on-the-door/harvest-book.json"

@@ -1,0 +1,189 @@
+// Run-ups as the player sees them. Door 1 begins with a heel at 3.0 s, a toe at 3.6 s and a heel
+// at 4.2 s.
+import server/scenarios
+import ./harvest { expect_next_start, hurry, on_machine, start_game }
+import ./hold_up { play, screen }
+import ./lane_view { beat_at_mark, is_mark_lit }
+import ./view { Game }
+
+fn is_getting_ready(edit game: Game) -> Bool { game.screen().contains("Get ready") }
+
+// Hits the first two beats, and plays on to 3.9 s.
+fn after_two_beats() -> Game {
+  var game = Game()
+  game.play(" ", 3s)
+  game.play("d", 600ms)
+  game.play("f", 300ms)
+  game
+}
+
+fn expect_result(edit game: Game, sum: Str, breakdown: Str) {
+  game.play("", 1m)
+  expect game.screen().lines()[3..5].map(line => line.trim()) == [sum, breakdown]
+}
+
+fn expect_three_perfect(edit game: Game) {
+  expect_result(
+    edit game,
+    "timing 300 × 6 mugs = 1,800",
+    "3 perfect, 0 good, 0 ragged, 64 missed, 0 stray",
+  )
+  expect game.app.book.bests == [1800]
+}
+
+// Carries on from a pause at 3.9 s, watches the run-up, hits the third beat and lets the tune end.
+fn expect_whole_run_up(edit game: Game) {
+  expect game.screen().contains("Paused") and not is_getting_ready(edit game)
+  bunting = game.screen().lines()[1]
+  game.play(" ", 100ms)
+  expect is_getting_ready(edit game) and game.screen().lines()[1] == bunting
+  game.play("", 1s)
+  expect beat_at_mark(game.frame(), :heel) == "faint [D]"
+  game.play("", 600ms)
+  expect beat_at_mark(game.frame(), :toe) == "faint (F)"
+  game.play("", 200ms)
+  expect is_getting_ready(edit game)
+  game.play("", 200ms)
+  expect not is_getting_ready(edit game)
+  game.play("", 200ms)
+  game.play("d")
+  expect_three_perfect(edit game)
+}
+
+type Cause = space | stop | ctrl_z | small_window
+
+fn pause(edit game: Game, cause: Cause) {
+  match cause {
+    :space => game.play(" ")
+    :stop => game.stop_for(60s)
+    :ctrl_z => game.play("\x1a")
+    :small_window => {
+      game.resize((79, 24))
+      game.play("", 20ms)
+      game.resize((80, 24))
+    }
+  }
+
+  game.play("", 1s)
+}
+
+test "every kind of pause gets a run-up of two seconds" {
+  var game = after_two_beats()
+  pause(edit game, each(Cause.all))
+  expect_whole_run_up(edit game)
+}
+
+test "a run-up that's paused or held up begins afresh, however often" {
+  cause = each(Cause.all)
+  var game = after_two_beats()
+  pause(edit game, :space)
+  for _ in 0..5 {
+    game.play(" ", 500ms)
+    pause(edit game, cause)
+  }
+
+  expect_whole_run_up(edit game)
+}
+
+test "tapping along lights the mark, and changes neither the score nor the mugs" {
+  var game = after_two_beats(), untapped = after_two_beats()
+  mugs = game.app.dance.mugs
+  game.play("  ", 200ms)
+  for _ in 0..10 { game.play("d", 50ms) }
+  game.play("", 400ms)
+  game.play("d")
+  expect is_mark_lit(game.frame(), :heel) and not game.screen().contains("°o°")
+  game.play("", 600ms)
+  game.play("f", 280ms)
+  expect game.app.dance.mugs == mugs and game.screen().contains("timing 200 × 6 mugs")
+  game.play("", 320ms)
+  game.play("d")
+  expect_three_perfect(edit game)
+
+  pause(edit untapped, :space)
+  expect_whole_run_up(edit untapped)
+  expect game.app.dance.mugs == untapped.app.dance.mugs
+}
+
+test "a run-up gives no second try at a missed beat" {
+  var game = Game()
+  game.play(" ", 3900ms)
+  game.play("  ", 1100ms)
+  for key in ["d", "f", "d"] { game.play(key, 600ms) }
+  expect_result(
+    edit game,
+    "timing 100 × 6 mugs = 600",
+    "1 perfect, 0 good, 0 ragged, 66 missed, 0 stray",
+  )
+}
+
+test "a run-up near the start is shorter, and a stray after it counts" {
+  var game = Game()
+  mugs = game.app.dance.mugs
+  game.play(" ", 1s)
+  game.play("  ", 500ms)
+  game.play("d", 480ms)
+  expect is_getting_ready(edit game) and game.app.dance.mugs == mugs
+  game.play("", 20ms)
+  expect not is_getting_ready(edit game)
+  game.play("", 500ms)
+  game.play("d", 1500ms)
+  expect game.app.dance.mugs != mugs
+  game.play("d")
+  expect_result(
+    edit game,
+    "timing 100 × 6 mugs = 600",
+    "1 perfect, 0 good, 0 ragged, 66 missed, 1 stray",
+  )
+}
+
+test "the dancer can shift in a run-up, B does nothing, and R leaves no run-up behind" {
+  var game = after_two_beats()
+  game.play("  ", 500ms)
+  expect game.screen().lines()[12].contains("<O>")
+  game.play("jb", 500ms)
+  expect game.screen().lines()[14].contains("<O>") and is_getting_ready(edit game)
+  game.play(" r ")
+  expect not is_getting_ready(edit game)
+  game.play("", 3s)
+  game.play("d")
+  expect game.screen().contains("Perfect!")
+}
+
+test "a hold-up that comes just as a beat is due doesn't cost that beat" {
+  var game = after_two_beats()
+  late_by = each(-100ms, 0ms, 20ms, 150ms)
+  game.play("", 300ms + late_by)
+  game.stop_for(60s, "d")
+  game.play("", 1s)
+
+  // The press is 10 ms early, which is inside the run-up unless the hold-up came sooner still.
+  game.play(" ", 1990ms - late_by)
+  expect beat_at_mark(game.frame(), :heel) == "[D]"
+  game.play("d")
+  expect game.screen().contains("Perfect!")
+  expect_three_perfect(edit game)
+}
+
+test "a pause just before the end has its whole run-up, and quitting in that leaves no trace"
+    with scenarios {
+  run_as_written()
+  quit = each<(Str, Int)?>(none, ("q", 0), ("\x03", 130))
+  on_machine(() => {
+    game = start_game()
+    play(game, " ")
+    hurry(game, 48680ms)
+    play(game, "  ", 1s)
+    if quit is some((key, exit_code)) {
+      play(game, key)
+      expect game.exit_code() == exit_code
+      return expect_next_start(1, ["-", "0"])
+    }
+
+    play(game, "", 900ms)
+    expect screen(game).contains("Get ready")
+    play(game, "", 300ms)
+    expect screen(game).contains("Door 2 is looser")
+    expect_next_start(2, ["0", "-", "0"])
+  })
+}
