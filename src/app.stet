@@ -62,6 +62,31 @@ pub type App {
   // **The tune never leaps ahead,** by these methods or by any that's added later.
   claim every method { @dance.now <= max(old @dance.now + 500ms, 0s) }
 
+  // Nor does the lane.
+  claim every method {
+    @dance.lane_time() <= max((old @dance).lane_time() + 500ms, 0s)
+  }
+
+  // A door starts with no run-up.
+  claim if @phase is :ready { @dance.run_up_left == 0s }
+
+  // **Pausing gives no second try.** Until a door begins afresh, the furthest point never goes
+  // back, and a beat that was missed is still missed. That needs a clock that doesn't go back
+  // either.
+  claim every method {
+    if @phase is not :ready and @clock >= old @clock {
+      @dance.now >= old @dance.now and keeps_misses(old @dance, @dance)
+    }
+  }
+
+spec fn keeps_misses(earlier: Dance, later: Dance) -> Bool {
+  every i, entry in earlier.card.entries {
+    if entry.grade is none and earlier.now > entry.beat.at + 150ms {
+      later.card.entries.get(i) == entry and later.now > entry.beat.at + 150ms
+    }
+  }
+}
+
 // Whether a hold-up has come between the clock's last reading and this one.
 spec fn App.is_held_up(self, clock: Duration) -> Bool {
   @phase is :dancing and clock - @clock > 500ms

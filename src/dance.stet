@@ -104,7 +104,7 @@ pub fn Dance.advance(edit self, time: Duration) {
   claim if old @run_up_left == 0s { @now == old @now + time and @run_up_left == 0s }
 
   // The lane keeps its usual speed, and the tune moves only once the lane has caught up with it.
-  claim if time >= 0s and @now >= 0s and old @now >= 0s {
+  claim if time >= 0s and old @now >= 0s {
     @lane_time() == (old self).lane_time() + time and @now == max(old @now, @lane_time())
   }
 
