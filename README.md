@@ -13,7 +13,7 @@ It needs a terminal of at least 80 columns and 24 rows. There's no sound.
 |-|-|
 | D, F | Strike with the heel or the toe |
 | ↑ ↓, or K J | Shift to the next plank, or choose a door in the book |
-| Space | Start, pause or carry on |
+| Space | Start, pause, or carry on with a run-up |
 | Enter | After the tune, bring out a looser door. In the book, bring out the chosen one |
 | R | After the tune, or while paused, start this door again |
 | B | Before or after the tune, open or close the harvest book |
@@ -29,6 +29,17 @@ It needs a terminal of at least 80 columns and 24 rows. There's no sound.
 - A beat earns 100 points if you're within 50 ms, 60 within 100 ms and 30 within 150 ms. A step that
   claims no beat costs 20, and still jolts the door. A missed beat costs nothing and jolts nothing.
 - Your score is those points times the mugs still standing.
+
+## The run-up
+When you carry on from any pause, the lane goes back two seconds from the furthest point that the tune
+has reached, or to the start if that's nearer. "Get ready" shows until it has played back up to there.
+- The beats that you had claimed or missed come by again, drawn faintly. A missed beat stays missed.
+- Tap along with D and F to find the pace. A tap lights the mark, but it earns nothing, costs nothing,
+  isn't a stray and doesn't jolt the door. You can shift planks as usual.
+- A beat that's still to come looks as ever, and counts as ever. So if the tune stopped within 150 ms of
+  one, a press that's in time for it is a real step, even before the run-up has ended.
+- If you pause in a run-up, the next one begins afresh. Starting a door has none.
+- A dance with run-ups counts for the book like any other.
 
 ## The harvest book
 The book has your best score on each door. A dance counts the moment its tune ends, and one that you
@@ -52,7 +63,7 @@ that folder. **To start afresh, quit the game and remove the book.**
 A hold-up is more than half a second of a dance in which the game doesn't get to run, as when it's
 stopped, the terminal freezes or the machine sleeps. Ctrl-Z during a dance is always one, however short.
 - The game comes back paused, with the tune, the score, the mugs and the dancer just as they were when
-  it last ran. Space carries on, and R starts again.
+  it last ran. Space carries on with a run-up, and R starts again.
 - For a quarter of a second after it comes back, only Q, Ctrl-C and Ctrl-Z do anything. So whatever else
   you typed meanwhile is dropped, unless it's too much to read in that time, which takes thousands of keys.
 - A gap of half a second or less counts as time in the tune, and a press in such a gap is judged late.
@@ -66,19 +77,26 @@ stopped, the terminal freezes or the machine sleeps. Ctrl-Z during a dance is al
   but a key or a frame gives a command. A command is dropped only in the quarter of a second after a
   hold-up.
 - **Beats.** A strike claims at most one beat, and a claimed beat is never claimed or graded again.
-  Until the tune ends, a strike claims a beat exactly when a free one for that foot is within 150 ms.
-  It claims the nearest, or the first in the tune if two are equally near.
+  Until the tune ends, a strike claims a beat exactly when a free one for that foot is within 150 ms of
+  where the lane is. A free beat is one that's neither claimed nor missed. It claims the nearest, or the
+  first in the tune if two are equally near.
 - **Hops.** How far a mug hops follows from the door, the foot, the plank struck and the mug's plank,
-  and from nothing else. A strike jolts its own plank and those braced to it, and no others, by the
-  amounts and in the directions that are given above.
+  and from nothing else. A strike that isn't a tap jolts its own plank and those braced to it, and no
+  others, by the amounts and in the directions that are given above.
 - **Mugs.** All six are standing when a dance begins. One falls only when its hop takes it past an
   end, and stays down for the rest of that dance. Waiting and shifting move no mug and claim no beat.
 - **The score.** A beat earns the points that are given above, and a stray costs 20, or all that's left
   if that's less. The timing score is never negative or more than the claimed beats are worth. The
   score is that times the mugs standing, so for the same timing, fewer mugs never score more.
-- **Time.** The tune moves by just as much as the clock does during the dance, apart from hold-ups, and
-  stands still at any other time. It ends exactly when more than its length and 150 ms have been played,
-  even if no mug is left.
+- **Time.** The lane moves by just as much as the clock does during the dance, apart from hold-ups. At any
+  other time it stands still, until a run-up takes it back. The tune moves with it, but waits for it in
+  a run-up. The tune ends exactly when more than its length and 150 ms have been played, even if no mug
+  is left.
+- **Run-ups.** Carrying on from a pause always takes the lane to two seconds before the furthest point,
+  or to the start, and changes no beat, point or mug. Starting a door has no run-up. The lane is never
+  more than two seconds behind the furthest point. Until a door begins afresh, that point never goes
+  back, and a missed beat stays missed. A strike in a run-up that isn't in time for a free beat is a tap,
+  and changes no beat, point, count of strays or mug.
 - **Hold-ups.** If more than half a second passes between two readings of the clock in a dance, it's
   paused just as it was at the first, even if the tune would have ended. Ctrl-Z in a dance pauses it
   too, at the time when the key is read. After either, no command changes it for a quarter of a second
@@ -102,8 +120,9 @@ stopped, the terminal freezes or the machine sleeps. Ctrl-Z during a dance is al
 
 ## Where the proofs stop
 - They begin at a decoded key and a reading of the clock. They take on trust that the terminal library
-  hands over each key once, and that its clock is right. They don't show that a stop, a frozen terminal or
-  sleep leaves a gap in that clock, or that the keys that were waiting are read straight after it.
+  hands over each key once, and that its clock is right and never goes back. They don't show that a stop,
+  a frozen terminal or sleep leaves a gap in that clock, or that the keys that were waiting are read
+  straight after it.
 - They end at the game's state, and say nothing about what's drawn.
 - They take each door's braces and each tune's beats and length as given.
 - They take on trust that the library's update of a file is all or nothing, that a refusal writes nothing,
@@ -121,6 +140,7 @@ stopped, the terminal freezes or the machine sleeps. Ctrl-Z during a dance is al
   the whole game, starting from any of the first 14 doors. The braces, arrows, warnings and puddles are
   checked on the first six. That the dancer and the mugs never hide each other is checked on doors 1,
   6 and 70.
+- What's shown of a run-up: "Get ready", the faint beats, the mark that a tap lights, and the bunting.
 - That the save comes straight after the tune, before the next key can quit or start a dance, and that
   Q or Ctrl-C counts a tune that has only just ended.
 - The book's file: where it is, that damage is noticed, and that loading and saving report what it held.
