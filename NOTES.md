@@ -57,7 +57,8 @@
   even if it was meant for a faint beat just before.
 - A pause in a run-up leaves the lane where it is, with its faint beats, and says "Paused" in place of
   "Get ready".
-- A run-up clears the last step's comment and splash, and doesn't say "Missed" as a faint beat goes by.
+- A run-up clears the last step's comment and splash, and "Missed" is never said again of a beat from
+  before the pause.
 - A terminal can't tell a held key from repeated presses, so each repeat is a step.
 - Q or Ctrl-C just after the end of the tune counts the dance, even if the result hasn't been drawn yet.
   A hold-up that covers the end of the tune still pauses it, so quitting then leaves no trace.

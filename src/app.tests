@@ -81,7 +81,8 @@ test "a pause stops the tune, the dancer and the mugs" {
   expect app.dance == before
   app.apply(:start_or_pause, 1h)
   app.run_until(1h + 2s)
-  expect app.dance == before
+  expect app.dance.lane_time() == 2s and app.dance.plank == before.plank
+  expect app.dance.card == before.card and app.dance.mugs == before.mugs
   app.run_and_apply(:strike(:heel), 1h + 3s)
   expect app.dance.score() == 600
 }

@@ -25,6 +25,8 @@ pub type Dance {
   pub readonly now: Duration = 0s,
   // How far the lane is behind that point, which is 0s except in a run-up.
   pub readonly run_up_left: Duration = 0s,
+  // Where the tune had stopped before the latest run-up.
+  pub readonly last_stop: Duration = 0s,
   // These two are timed by the lane.
   pub readonly last_strike: Strike? = none,
   last_tap: Tap? = none,
@@ -85,6 +87,7 @@ pub fn Dance.start_run_up(edit self) {
   claim identical(self, Dance {
     ..old self,
     run_up_left: @run_up_left,
+    last_stop: @now,
     last_strike: none,
     last_tap: none,
   })
@@ -92,6 +95,7 @@ pub fn Dance.start_run_up(edit self) {
   claim if @now >= 0s { @lane_time() == max(@now - 2s, 0s) }
 
   @run_up_left = @now.clamp(0s, run_up_length)
+  @last_stop = @now
 
   // The lane is going back to before these, so they would show for the whole run-up.
   (@last_strike, @last_tap) = (none, none)

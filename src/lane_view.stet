@@ -90,12 +90,12 @@ fn draw_beat(edit frame: Frame, entry: Entry, dance: Dance) {
   }
 }
 
-// What to say about the latest step, or about a beat that has slipped by since. None slips by in a
-// run-up.
+// What to say about the latest step, or about a beat that has slipped by since. One that was
+// missed before a pause isn't news.
 fn comment(dance: Dance) -> (Text, Color)? {
   missed = dance.card.entries.last_where(entry => {
-    not dance.is_in_run_up()
-      and entry.is_missed(dance.now)
+    entry.is_missed(dance.now)
+      and not entry.is_missed(dance.last_stop)
       and dance.now - entry.beat.at < comment_time
   })
 

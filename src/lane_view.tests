@@ -59,12 +59,15 @@ test "the bar lines go back with the beats" {
   expect picture(dance).runs()[top_row] == picture(danced_to(3s)).runs()[top_row]
 }
 
-test "after a run-up, the lane looks as it did when the tune stopped" {
+test "after a run-up, the beats look as they did, but only a new miss gets a comment" {
   stopped = danced_to(3800ms)
   var dance = copy stopped
   dance.start_run_up()
   dance.advance(2s)
-  expect picture(dance).runs() == picture(stopped).runs()
+  expect picture(dance).runs()[..comment_row] == picture(stopped).runs()[..comment_row]
+  expect picture(stopped).text().contains("Missed") and not picture(dance).text().contains("Missed")
+  dance.advance(600ms)
+  expect picture(dance).text().contains("Missed")
 }
 
 test "a tap lights its own mark for a moment, and a step from before the run-up doesn't" {
