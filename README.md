@@ -71,15 +71,17 @@ stopped, the terminal freezes or the machine sleeps. Ctrl-Z during a dance is al
   full, the game can't tell, and the tune plays on.
 
 ## What's proved
+The *lane* is the strip of scrolling beats, and a *frame* is the update that the game makes every 20 ms of a
+dance. A *command* is what a key asks for, such as a strike or a pause.
+
 - **Keys.** While there's room to show the game, a key that has a command gives it once, at the time
-  when the key is read. Any other key gives none. A command is at most one strike or shift, a strike
-  counts only during the dance, and a frame never strikes, shifts or starts a dance by itself. Nothing
-  but a key or a frame gives a command. A command is dropped only in the quarter of a second after a
-  hold-up.
+  when the key is read. Any other key gives none. A command is at most one strike or shift, and a strike
+  counts only during the dance. The game never strikes, shifts or starts a dance without a key. A command
+  is dropped only in the quarter of a second after a hold-up.
 - **Beats.** A strike claims at most one beat, and a claimed beat is never claimed or graded again.
   Until the tune ends, a strike claims a beat exactly when a free one for that foot is within 150 ms of
-  where the lane is. A free beat is one that's neither claimed nor missed. It claims the nearest, or the
-  first in the tune if two are equally near.
+  the mark, even in a run-up. It claims the nearest, or the first in the tune if two are equally near. A
+  beat is free until it's claimed or missed, and it's missed once the tune is more than 150 ms past it.
 - **Hops.** How far a mug hops follows from the door, the foot, the plank struck and the mug's plank,
   and from nothing else. A strike that isn't a tap jolts its own plank and those braced to it, and no
   others, by the amounts and in the directions that are given above.
@@ -88,19 +90,20 @@ stopped, the terminal freezes or the machine sleeps. Ctrl-Z during a dance is al
 - **The score.** A beat earns the points that are given above, and a stray costs 20, or all that's left
   if that's less. The timing score is never negative or more than the claimed beats are worth. The
   score is that times the mugs standing, so for the same timing, fewer mugs never score more.
-- **Time.** The lane moves by just as much as the clock does during the dance, apart from hold-ups. At any
-  other time it stands still, until a run-up takes it back. The tune moves with it, but waits for it in
-  a run-up. The tune ends exactly when more than its length and 150 ms have been played, even if no mug
-  is left.
-- **Run-ups.** Carrying on from a pause always takes the lane to two seconds before the furthest point,
-  or to the start, and changes no beat, point or mug. Starting a door has no run-up. The lane is never
-  more than two seconds behind the furthest point. Until a door begins afresh, that point never goes
-  back, and a missed beat stays missed. A strike in a run-up that isn't in time for a free beat is a tap,
-  and changes no beat, point, count of strays or mug.
+- **Time.** During the dance, the lane moves by just as much as the clock does, apart from hold-ups. It
+  stands still before the dance, in a pause and after the tune. The tune ends exactly when the lane is
+  more than 150 ms past its end, even if no mug is left.
+- **Run-ups.** Carrying on from a pause takes the lane to two seconds before the furthest point that the
+  tune has reached, or to the start, and never further back. It changes no beat, point or mug. Starting a
+  door has no run-up. Until a door begins afresh, the furthest point never goes back, and a missed beat
+  stays missed.
+- **Taps.** A strike in a run-up that isn't in time for a free beat is a tap. It isn't a stray, and changes
+  no beat, point or mug. That ends the moment the lane is back at the furthest point, even for a press
+  that was meant for a faint beat.
 - **Hold-ups.** If more than half a second passes between two readings of the clock in a dance, it's
   paused just as it was at the first, even if the tune would have ended. Ctrl-Z in a dance pauses it
   too, at the time when the key is read. After either, no command changes it for a quarter of a second
-  by that clock. A gap or a Ctrl-Z at any other time changes nothing.
+  by that clock. Before the dance, in a pause or after the tune, a gap or a Ctrl-Z changes nothing.
 - **Doors.** At a result, the command for the next door always brings it, on any door and with any
   score. On that door, every step throws the struck plank's mug further. The only other way to change
   the door is to pick an open one in the book. A retry or a pick begins its door afresh.
@@ -108,7 +111,8 @@ stopped, the terminal freezes or the machine sleeps. Ctrl-Z during a dance is al
   whether a frame, a command or Ctrl-Z comes first. Nothing else changes the book, except that a save
   merges in the bests that it reports having found. No best is ever lowered.
 - **Open doors.** A door is open exactly when all those before it have a best, and it stays open. The
-  door that's out is always open, and the game starts at the furthest one in the book that it loaded.
+  door that's out is always open. The game starts at the furthest one in the book that it loaded, or else
+  at door 1 with the warning "Scores aren't being saved".
 - **The book's keys.** It opens only at a welcome or a result, on the door that's out. The selection
   moves one door at a time, and stops at the ends. Until a door is picked, no command changes the door
   or the dance behind it.
@@ -141,6 +145,8 @@ stopped, the terminal freezes or the machine sleeps. Ctrl-Z during a dance is al
   checked on the first six. That the dancer and the mugs never hide each other is checked on doors 1,
   6 and 70.
 - What's shown of a run-up: "Get ready", the faint beats, the mark that a tap lights, and the bunting.
+- That your bests are there at the next start. The proofs say what a save may write, but they would allow
+  a game that never saved, or that refused every book with the warning.
 - That the save comes straight after the tune, before the next key can quit or start a dance, and that
   Q or Ctrl-C counts a tune that has only just ended.
 - The book's file: where it is, that damage is noticed, and that loading and saving report what it held.
