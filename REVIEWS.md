@@ -46,3 +46,42 @@ carries on. Each case is on door 1, unless it says otherwise.
 
 Also, if the book is a symbolic link to a good book outside its folder, the game starts at door 1 and says
 "Scores aren't being saved". It leaves the link and that book alone. Linking the whole folder works.
+
+## 2027-01-06, at 2d12e31
+**No bug found.** This review looked where the one above didn't. It adds two gaps for the owner to decide.
+
+### What I tried
+All of this was on the built program, on a pseudo-terminal.
+- **Whole dances:** doors 1 to 6 without a miss or a spill, and doors 2 to 7 with early, late and
+  wrong-footed steps. All twelve scores, counts of mugs and saved bests matched a model that I wrote apart.
+- **Sleep,** imitated by moving the game's wall and since-boot clocks ahead: an hour at the welcome, 10 s
+  in a pause and 60 days in a dance. Each dance then ran to its end, and was saved.
+- **A failing disk,** by injected errors: no space, read-only, permission denied and a failed sync. Also
+  real limits on file size and open files. Each gave the warning, and left the book whole.
+- **During a slow or waiting save:** Q, Ctrl-C, Enter, Space and B, a stop, SIGTERM, SIGHUP, a closed
+  terminal, and a kill followed by another game's save.
+- **The book:** a first save under a bare HOME, a linked `.local`, and an XDG_STATE_HOME that was empty,
+  relative or not yet made. A folder removed or swapped during a run. A hard link, a dangling link and a
+  link within the folder. Lists of 14, 15 and 31 doors, with scores at the edges of ribbons.
+- **The terminal:** Ctrl-Z under a wrapper script, and with keys straight after it. SIGSTOP and `fg`.
+  Output refused just as a pause or a run-up begins. 450 resizes in a dance, and a small window in a run-up.
+  NO_COLOR, four other values of TERM, both forms of the arrow keys, Ctrl-S, and slow connections.
+
+I didn't try real sleep, a real full disk or a power cut.
+
+### For the owner to decide
+Both cases are on door 6, whose dance ends at 28.75 s. Times are from the Space that starts it.
+
+1. **Closing the terminal during a save loses the dance that has just finished.** Hold the book's lock, as
+   another game would. Press D at 3.0 s, close the terminal at 29.25 s, and free the lock 0.3 s later. The
+   book has no score for door 6, so door 7 stays shut. SIGTERM does the same, and Q at that moment saves
+   the 600. With no lock, SIGHUP or SIGTERM loses it too if each sync takes 0.8 s. Older bests are safe,
+   and on a quick disk, closing 0.1 s after the end kept the score. README.md says that "a dance counts the
+   moment its tune ends", but the book's ticket lets a kill leave "the old book or the new one". Should a
+   save that has begun be finished first?
+2. **A slow connection costs beats before the player can see them.** Let the terminal read at most 20 KB a
+   second. The heel for 3.0 s reaches the mark on screen at 3.67 s, when it's long missed, and D then earns
+   nothing. The game pauses only later. At 200 KB a second, the same player hit 16 heels perfectly. Even
+   door 1 writes about 23 KB a second. This is the gap about full buffers that README.md names, but here
+   the terminal never freezes. Should the game be playable on such a connection, or README.md say what
+   speed it needs?
