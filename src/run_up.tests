@@ -187,3 +187,97 @@ test "a pause just before the end has its whole run-up, and quitting in that lea
     expect_next_start(2, ["0", "-", "0"])
   })
 }
+
+test "a beat that was hit early can be tapped when it's due, though the run-up has ended" {
+  var game = Game(door: 10)
+  game.play(" ", 2960ms)
+  game.play("d", 10ms)
+  mugs = game.app.dance.mugs
+  pause(edit game, each(Cause.space, :ctrl_z))
+  game.play(" ", 2030ms)
+  expect not is_getting_ready(edit game) and not is_mark_lit(game.frame(), :heel)
+  game.play("d")
+  expect game.app.dance.mugs == mugs and is_mark_lit(game.frame(), :heel)
+  expect beat_at_mark(game.frame(), :heel) == "faint [D]"
+  game.play("", 460ms)
+  game.play("f")
+  expect_result(
+    edit game,
+    "timing 200 × 6 mugs = 1,200",
+    "2 perfect, 0 good, 0 ragged, 73 missed, 0 stray",
+  )
+}
+
+test "a faint beat can be tapped again and again, but only for 150 ms and with its own foot" {
+  var game = Game()
+  game.play(" ", 3s)
+  game.play("d", 20ms)
+  mugs = game.app.dance.mugs
+  game.play("  ", 2050ms)
+  stray = each("d", "f")
+  if stray == "d" {
+    game.play("d", 80ms)
+    game.play("d", 10ms)
+  }
+
+  expect game.app.dance.mugs == mugs and game.screen().contains("timing 100 × 6 mugs")
+  game.play(stray)
+  expect game.app.dance.mugs != mugs and game.screen().contains("timing 80 × 6 mugs")
+}
+
+// Door 6 begins with a heel at 3.0 s, and toes at 3.4 s and 3.6 s. This hits the heel, and types
+// the keys at the first toe.
+fn paused_between_toes(keys: Str, at: Duration) -> Game {
+  var game = Game(door: 6)
+  game.play(" ", 3s)
+  game.play("d", 400ms)
+  game.play(keys, at - 3400ms)
+  pause(edit game, :space)
+  game
+}
+
+test "a tap on a claimed beat doesn't take a free one that's further away" {
+  var game = paused_between_toes("f", 3550ms)
+  game.play(" ", 1910ms)
+  game.play("f", 140ms)
+  game.play("f")
+  expect_result(
+    edit game,
+    "timing 300 × 6 mugs = 1,800",
+    "3 perfect, 0 good, 0 ragged, 74 missed, 0 stray",
+  )
+}
+
+test "nor does a tap on a missed beat" {
+  var game = paused_between_toes("", 3560ms)
+  game.play(" ", 1900ms)
+  game.play("f", 140ms)
+  game.play("f")
+  expect_result(
+    edit game,
+    "timing 200 × 6 mugs = 1,200",
+    "2 perfect, 0 good, 0 ragged, 75 missed, 0 stray",
+  )
+}
+
+test "a press halfway between a faint beat and a free one claims the free one" {
+  var game = paused_between_toes("f", 3550ms)
+  game.play(" ", 1950ms)
+  game.play("f", 100ms)
+  expect game.screen().contains("Good, a touch early")
+  game.play("f")
+  expect game.screen().contains("Stray step") and game.screen().contains("timing 240 × 6 mugs")
+}
+
+test "a beat that's claimed in a run-up doesn't become faint" {
+  var game = Game()
+  mugs = game.app.dance.mugs
+  game.play(" ", 3130ms)
+  game.play("  ", 1870ms)
+  game.play("d")
+  expect game.screen().contains("Perfect!") and game.app.dance.mugs != mugs
+  expect beat_at_mark(game.frame(), :heel) == ""
+  game.play("", 140ms)
+  game.play("d")
+  expect game.screen().contains("Stray step") and game.screen().contains("timing 80 × 6 mugs")
+}
