@@ -2,7 +2,7 @@
 import ./door { Door, Foot, Plank, Step, plank_count }
 import ./mugs { Mugs }
 import ./scorecard { Scorecard, Verdict, window }
-import ./tune { Tune }
+import ./tune { Beat, Tune }
 
 const starting_plank = 2
 const run_up_length = 2s
@@ -25,8 +25,8 @@ pub type Dance {
   pub readonly now: Duration = 0s,
   // How far the lane is behind that point, which is 0s except in a run-up.
   pub readonly run_up_left: Duration = 0s,
-  // Where the tune had stopped before the latest run-up.
-  pub readonly last_stop: Duration = 0s,
+  // The beats that had been claimed or missed when the latest run-up began.
+  pub readonly faint_beats: List<Beat> = [],
   // These two are timed by the lane.
   pub readonly last_strike: Strike? = none,
   last_tap: Tap? = none,
@@ -38,8 +38,17 @@ pub type Dance {
   claim @card.entries.size == @tune.beats.size
     and every i, beat in @tune.beats { @card.entries[i].beat == beat }
 
+  // A faint beat is never free.
+  claim every beat in @faint_beats { @is_claimed_or_missed(beat) }
+
   // **Nothing is undone,** by these methods or by any that's added later.
   claim every method { undoes_nothing(old self, self) }
+
+spec fn Dance.is_claimed_or_missed(self, beat: Beat) -> Bool {
+  any entry in @card.entries {
+    entry.beat == beat and (entry.grade is not none or @now > beat.at + 150ms)
+  }
+}
 
 // The door and the tune are the same, claimed beats have kept their grades, missed beats haven't
 // been claimed, and fallen mugs are down.
@@ -62,6 +71,7 @@ pub fn Dance.new(door: Door, tune: Tune) -> Dance {
     and result.tune == tune
     and result.now == 0s
     and result.run_up_left == 0s
+    and result.faint_beats.is_empty()
   claim result.mugs.by_plank.all(mug => mug is :standing(_))
   claim result.card.timing_score == 0 and result.card.strays == 0
   claim result.card.entries.all(entry => entry.grade is none)
@@ -87,15 +97,20 @@ pub fn Dance.start_run_up(edit self) {
   claim identical(self, Dance {
     ..old self,
     run_up_left: @run_up_left,
-    last_stop: @now,
+    faint_beats: @faint_beats,
     last_strike: none,
     last_tap: none,
   })
 
   claim if @now >= 0s { @lane_time() == max(@now - 2s, 0s) }
 
+  // Every beat that has been claimed or missed becomes faint.
+  claim every entry in @card.entries {
+    if entry.grade is not none or @now > entry.beat.at + 150ms { @faint_beats.has(entry.beat) }
+  }
+
   @run_up_left = @now.clamp(0s, run_up_length)
-  @last_stop = @now
+  @faint_beats = @card.entries.filter(entry => not entry.is_free(@now)).map(entry => entry.beat)
 
   // The lane is going back to before these, so they would show for the whole run-up.
   (@last_strike, @last_tap) = (none, none)
@@ -103,12 +118,15 @@ pub fn Dance.start_run_up(edit self) {
 
 // The time goes to any run-up first, and the rest to the tune.
 pub fn Dance.advance(edit self, time: Duration) {
+  // Going back would set a missed beat free.
+  require time >= 0s
+
   // Time alone moves no mug and claims no beat.
   claim identical(self, Dance { ..old self, now: @now, run_up_left: @run_up_left })
   claim if old @run_up_left == 0s { @now == old @now + time and @run_up_left == 0s }
 
   // The lane keeps its usual speed, and the tune moves only once the lane has caught up with it.
-  claim if time >= 0s and old @now >= 0s {
+  claim if old @now >= 0s {
     @lane_time() == (old self).lane_time() + time and @now == max(old @now, @lane_time())
   }
 
@@ -139,14 +157,51 @@ spec fn Dance.is_in_time(self, foot: Foot) -> Bool {
   }
 }
 
+spec fn Dance.distance_to(self, beat: Beat) -> Duration {
+  if @lane_time() < beat.at { beat.at - @lane_time() } else { @lane_time() - beat.at }
+}
+
+// Whether a faint beat for this foot is within 150 ms of the mark, and nearer than any free one.
+spec fn Dance.is_at_faint_beat(self, foot: Foot) -> Bool {
+  any faint in @faint_beats {
+    faint.foot == foot and @distance_to(faint) <= 150ms and every entry in @card.entries {
+      if entry.beat.foot == foot and entry.grade is none and @now <= entry.beat.at + 150ms {
+        @distance_to(faint) < @distance_to(entry.beat)
+      }
+    }
+  }
+}
+
 // Brings a foot down on the plank that the dancer is on. In a run-up that's only a tap, unless it's
 // in time for a free beat, which a pause must never cost the player.
 pub fn Dance.strike(edit self, foot: Foot) {
-  spec is_tap = old @run_up_left > 0s and not (old self).is_in_time(foot)
+  spec is_tap =
+    (old self).is_at_faint_beat(foot) or (old @run_up_left > 0s and not (old self).is_in_time(foot))
   spec is_step = not (is_tap or (old self).is_over())
 
   // **A tap is free.** It earns nothing, costs nothing, isn't a stray and jolts no mug.
   claim if is_tap { identical(self, Dance { ..old self, last_tap: @last_tap }) }
+
+  // **Tapping along does no harm,** whatever other beats are near and whenever the run-up ends.
+  claim every faint in old @faint_beats {
+    if faint.foot == foot and faint.at - 100ms < @lane_time() < faint.at + 100ms {
+      @card == old @card and @mugs == old @mugs
+    }
+  }
+
+  // **Nor does a faint beat get in the way** of a press that's within 100 ms of a free one.
+  claim every entry in (old @card).entries {
+    if entry.beat.foot == foot
+        and entry.grade is none
+        and @now <= entry.beat.at + 150ms
+        and entry.beat.at - 100ms <= @lane_time() <= entry.beat.at + 100ms
+        and not @is_over() {
+      @card.timing_score >= old @card.timing_score + 60
+    }
+  }
+
+  // Only carrying on makes a beat faint.
+  claim @faint_beats == old @faint_beats
 
   // **Same step, same hop,** whatever the time is, and whether or not a beat is claimed.
   claim identical(@door, old @door) and @plank == old @plank
@@ -181,9 +236,8 @@ pub fn Dance.strike(edit self, foot: Foot) {
     }
   }
 
-  // Such a strike always adds to the score, and no other strike does.
-  claim (@card.timing_score > old @card.timing_score)
-    == (not (old self).is_over() and (old self).is_in_time(foot))
+  // Unless it's a tap, such a strike always adds to the score, and no other strike does.
+  claim (@card.timing_score > old @card.timing_score) == (is_step and (old self).is_in_time(foot))
 
   // The result is final once the tune has ended.
   claim if (old self).is_over() { identical(self, old self) }

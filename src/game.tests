@@ -21,6 +21,7 @@ type Model {
   insets: List<Int?> = [192, 192, 192, 192, 192, 192],
   claimed: Set<Int> = Set(),
   missed: Set<Int> = Set(),
+  faint: Set<Int> = Set(),
   timing: Int = 0,
   // How much longer keys are dropped for, after a hold-up.
   deaf_for: Duration = 0s,
@@ -85,7 +86,10 @@ fn Model.press(edit self, key: Char) {
     (:dancing, 'd') => @step(:heel, 8)
     (:dancing, 'f') => @step(:toe, 4)
     (:ready, ' ') => @phase = :dancing
-    (:paused, ' ') => (@phase, @now) = (:dancing, max(@furthest - 2s, 0s))
+    (:paused, ' ') => {
+      (@phase, @now) = (:dancing, max(@furthest - 2s, 0s))
+      @faint = @claimed.union(@missed)
+    }
     (:dancing, ' ') => @phase = :paused
     (:paused | :finished, 'r') => self = Model { door: @door, results: @results }
     (:finished, '\r') => self = Model { door: @door + 1, results: @results }
@@ -101,7 +105,12 @@ fn Model.step(edit self, foot: Foot, force: Int) {
     if beat.foot == foot and is_free and gap < least_gap { (nearest, least_gap) = (index, gap) }
   }
 
-  if nearest is none and @now < @furthest { return }  // It's only a tap.
+  is_for_faint_beat = @faint.any(index => {
+    beat = @level().tune().beats[index]
+    beat.foot == foot and (beat.at - @now).ms().abs() < least_gap
+  })
+
+  if is_for_faint_beat or (nearest is none and @now < @furthest) { return }  // It's only a tap.
   hop = force * (@door + 3)
   @walk(@plank, hop)
   for brace in @level().door().braces {
@@ -266,6 +275,18 @@ test "presses around the ends of run-ups match the model" (door: StartingDoor, f
       play_both(edit game, edit model, if foot is :heel { "d" } else { "f" })
     }
   }
+}
+
+// Door 6 has toes at 3.4 s and 3.6 s, which are as close as beats come. The first step claims one
+// of them, early or late, or neither.
+test "presses around a pause in a quick run match the model" {
+  (step_at, pause_after) = (each(3200ms, 3300ms, 3450ms, 3510ms), each(20ms, 100ms, 360ms))
+  var game = Game(door: 6), model = Model(6)
+  play_both(edit game, edit model, " ", step_at)
+  play_both(edit game, edit model, "f", pause_after)
+  press_at = each(3250ms, 3500ms, 3550ms, 3750ms) + each(-1ms, 0ms, 1ms)
+  play_both(edit game, edit model, "  ", 2s + press_at - step_at - pause_after)
+  for key in ["f", "f", "f", "d"] { play_both(edit game, edit model, key) }
 }
 
 test "an evening of eight doors, each paused, started again and then played out" {

@@ -95,7 +95,7 @@ fn draw_beat(edit frame: Frame, entry: Entry, dance: Dance) {
 fn comment(dance: Dance) -> (Text, Color)? {
   missed = dance.card.entries.last_where(entry => {
     entry.is_missed(dance.now)
-      and not entry.is_missed(dance.last_stop)
+      and not dance.faint_beats.has(entry.beat)
       and dance.now - entry.beat.at < comment_time
   })
 

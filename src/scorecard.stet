@@ -34,11 +34,10 @@ fn Entry.is_open_to(self, foot: Foot, now: Duration, furthest: Duration) -> Bool
       and @beat.at - 150ms <= now <= @beat.at + 150ms
       and furthest <= @beat.at + 150ms)
 
-  @grade is none
-    and @beat.foot == foot
-    and @distance_from(now) <= window
-    and not @is_missed(furthest)
+  @is_free(furthest) and @beat.foot == foot and @distance_from(now) <= window
 }
+
+pub fn Entry.is_free(self, now: Duration) -> Bool { @grade is none and not @is_missed(now) }
 
 pub fn Entry.is_missed(self, now: Duration) -> Bool { @grade is none and now > @beat.at + window }
 

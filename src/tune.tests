@@ -1,8 +1,8 @@
 test "bars are read slot by slot, after the lead-in" {
-  tune = Tune.from_bars("Sample", 100ms, "H.T. .TH.")
+  tune = Tune.from_bars("Sample", 200ms, "H.T. .TH.")
   expect tune.beats.map(beat => (beat.at.ms(), beat.foot))
-    == [(3000, :heel), (3200, :toe), (3500, :toe), (3600, :heel)]
-  expect tune.bar_length == 400ms and tune.length == 3800ms
+    == [(3000, :heel), (3400, :toe), (4000, :toe), (4200, :heel)]
+  expect tune.bar_length == 800ms and tune.length == 4600ms
 }
 
 test "every tune is a whole number of bars, and lasts under a minute" {
