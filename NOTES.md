@@ -1,15 +1,8 @@
 # Notes
 
-## Open questions
-- Should a press in a run-up claim a beat that's still to come? The run-up's ticket says that a tap earns
-  nothing, but rules 1 and 8 say otherwise when the tune stopped within 150 ms of a free beat. That beat
-  comes by looking as ever, and a player who hit it on the mark could lose it. So the rules win: a press
-  that's in time for it is a full step, which claims it, scores and jolts the door. It's graded by the
-  lane, so a beat that was late but not yet missed at the pause can still be perfect.
-
 ## Rules that must always hold
 1. One key press claims at most one beat, and a press that's in time for a free beat of its foot
-   always claims one.
+   always claims one, unless a faint beat of that foot is nearer.
 2. A beat is claimed only once, and keeps the grade that it got.
 3. On a given door, the same step always makes a mug hop the same way, however well it was timed and
    whatever came before.
@@ -27,14 +20,15 @@
 11. A book that's damaged or unreadable is never overwritten.
 12. A beat that I had missed before a pause stays missed. Pausing never gives me a second try at it.
 13. However often I pause, the lane never goes back more than two seconds from the furthest point reached.
+14. A press with a faint beat's foot, less than 100 ms from it, never changes my score, a mug or any beat.
 
 ## Other rules
 - In the spec's "the step's force, its position and the door's bracing", the position is the step's. A
   hop follows from the foot, the plank that's struck, the plank that the mug is on and the door, and not
   from how far along its plank the mug has got.
-- A step that claims no beat still jolts the door. A tap in a run-up isn't a step.
-- A press claims the nearest free beat of its own foot, and the earlier of two that are equally near.
-  So in a quick run, a late press can take the next beat. A press with the wrong foot is a stray, and
+- A step that claims no beat still jolts the door. A tap isn't a step.
+- A step claims the nearest free beat of its own foot, and the earlier of two that are equally near.
+  So in a quick run, a late step can take the next beat. A step with the wrong foot is a stray, and
   leaves the beat free.
 - Steady drumming that happens to fit the tune counts as dancing, and has no further limit.
 - The timing score stops at 0, so a stray leaves no debt.
@@ -53,8 +47,9 @@
 - Time spent suspended by Ctrl-Z doesn't count, even toward the quarter of a second after a hold-up.
 - A beat is missed once the tune has been more than 150 ms past it. From then on it isn't free, wherever
   the lane is.
-- A run-up is over the moment the lane is back where the tune stopped. A press from then on is a step,
-  even if it was meant for a faint beat just before.
+- A run-up is over the moment the lane is back where the tune stopped. A faint beat that can't be
+  tapped any more then looks as it did before the pause.
+- A beat that's claimed in a run-up vanishes as any claimed beat does. It isn't faint until the next one.
 - A pause in a run-up leaves the lane where it is, with its faint beats, and says "Paused" in place of
   "Get ready".
 - A run-up clears the last step's comment and splash, and "Missed" is never said again of a beat from

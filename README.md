@@ -33,11 +33,18 @@ It needs a terminal of at least 80 columns and 24 rows. There's no sound.
 ## The run-up
 When you carry on from any pause, the lane goes back two seconds from the furthest point that the tune
 has reached, or to the start if that's nearer. "Get ready" shows until it has played back up to there.
-- The beats that you had claimed or missed come by again, drawn faintly. A missed beat stays missed.
+- A *faint beat* is one that you had claimed or missed when you last carried on. It comes by again,
+  drawn faintly, and stays in sight while it can be tapped. A missed beat stays missed.
 - Tap along with D and F to find the pace. A tap lights the mark, but it earns nothing, costs nothing,
   isn't a stray and doesn't jolt the door. You can shift planks as usual.
-- A beat that's still to come looks as ever, and counts as ever. So if the tune stopped within 150 ms of
-  one, a press that's in time for it is a real step, even before the run-up has ended.
+- **A press is a tap if a faint beat of its foot is within 150 ms of the mark, and nearer than any free
+  beat of that foot.** That holds even after the run-up has ended, and however often you press. On a
+  tie, the free beat is claimed.
+- So in a quick run, a very early press for a free beat can count as a tap, which leaves that beat free.
+  So can a very late one, if the beat after it is faint. A press within 100 ms of a free beat never does.
+- Any other press that's in time for a free beat claims it and jolts the door, even in a run-up. It's
+  graded by the lane, so a beat that was merely late at the pause can still be perfect. The remaining
+  presses are taps while "Get ready" shows, and strays after that.
 - If you pause in a run-up, the next one begins afresh. Starting a door has none.
 - A dance with run-ups counts for the book like any other.
 
@@ -80,8 +87,9 @@ dance. A *command* is what a key asks for, such as a strike or a pause.
   is dropped only in the quarter of a second after a hold-up.
 - **Beats.** A strike claims at most one beat, and a claimed beat is never claimed or graded again.
   Until the tune ends, a strike claims a beat exactly when a free one for that foot is within 150 ms of
-  the mark, even in a run-up. It claims the nearest, or the first in the tune if two are equally near. A
-  beat is free until it's claimed or missed, and it's missed once the tune is more than 150 ms past it.
+  the mark and no faint one for that foot is nearer, even in a run-up. It claims the nearest, or the first
+  in the tune if two are equally near. A beat is free until it's claimed or missed, and it's missed once
+  the tune is more than 150 ms past it.
 - **Hops.** How far a mug hops follows from the door, the foot, the plank struck and the mug's plank,
   and from nothing else. A strike that isn't a tap jolts its own plank and those braced to it, and no
   others, by the amounts and in the directions that are given above.
@@ -97,9 +105,11 @@ dance. A *command* is what a key asks for, such as a strike or a pause.
   tune has reached, or to the start, and never further back. It changes no beat, point or mug. Starting a
   door has no run-up. Until a door begins afresh, the furthest point never goes back, and a missed beat
   stays missed.
-- **Taps.** A strike in a run-up that isn't in time for a free beat is a tap. It isn't a stray, and changes
-  no beat, point or mug. That ends the moment the lane is back at the furthest point, even for a press
-  that was meant for a faint beat.
+- **Taps.** The faint beats are just those that were claimed or missed when you last carried on. A strike is
+  a tap if one for its foot is within 150 ms of the mark and nearer than any free beat for that foot, or if
+  it comes in a run-up and isn't in time for a free beat. No other strike is. A tap isn't a stray, and
+  changes no beat, point or mug. A strike that's less than 100 ms from a faint beat of its foot never
+  changes any of those, and one that's within 100 ms of a free beat of its foot earns at least 60 points.
 - **Hold-ups.** If more than half a second passes between two readings of the clock in a dance, it's
   paused just as it was at the first, even if the tune would have ended. Ctrl-Z in a dance pauses it
   too, at the time when the key is read. After either, no command changes it for a quarter of a second
@@ -128,7 +138,8 @@ dance. A *command* is what a key asks for, such as a strike or a pause.
   a frozen terminal or sleep leaves a gap in that clock, or that the keys that were waiting are read
   straight after it.
 - They end at the game's state, and say nothing about what's drawn.
-- They take each door's braces and each tune's beats and length as given.
+- They take each door's braces and each tune's beats and length as given. That the beats are at least
+  200 ms apart is checked when the game is built.
 - They take on trust that the library's update of a file is all or nothing, that a refusal writes nothing,
   and that games take turns at it.
 - They cover the calls that return. Overflow and indexes are checked at run time.

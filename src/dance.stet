@@ -12,7 +12,7 @@ pub type Direction = up | down
 // A step that has been taken, kept so that the screen can show it for a moment.
 pub data Strike { step: Step, at: Duration, verdict: Verdict, mugs_before: Mugs }
 
-// A press in a run-up that was only to find the pace, kept for the same reason.
+// A press after a pause that was only to find the pace, kept for the same reason.
 data Tap { foot: Foot, at: Duration }
 
 pub type Dance {
@@ -172,8 +172,20 @@ spec fn Dance.is_at_faint_beat(self, foot: Foot) -> Bool {
   }
 }
 
-// Brings a foot down on the plank that the dancer is on. In a run-up that's only a tap, unless it's
-// in time for a free beat, which a pause must never cost the player.
+// A press is meant for the nearest beat of its foot that's in reach, or for the free one on a tie.
+// It's a tap if that beat is faint, or if there's none and a run-up is playing.
+fn Dance.is_tap(self, foot: Foot) -> Bool {
+  claim result == (@is_at_faint_beat(foot) or (@run_up_left > 0s and not @is_in_time(foot)))
+
+  to_free = @card.distance_to_open_beat(foot, @lane_time(), @now)
+  if to_free is none and @is_in_run_up() { return true }
+  @faint_beats.any(beat => {
+    to_faint = beat.distance_from(@lane_time())
+    beat.foot == foot and to_faint <= window and to_faint < (to_free else forever)
+  })
+}
+
+// Brings a foot down on the plank that the dancer is on, unless the press is only a tap.
 pub fn Dance.strike(edit self, foot: Foot) {
   spec is_tap =
     (old self).is_at_faint_beat(foot) or (old @run_up_left > 0s and not (old self).is_in_time(foot))
@@ -244,7 +256,7 @@ pub fn Dance.strike(edit self, foot: Foot) {
 
   if @is_over() { return }
   at = @lane_time()
-  if @is_in_run_up() and not @card.has_open_beat(foot, at, @now) {
+  if @is_tap(foot) {
     @last_tap = Tap { foot, at }
     return
   }

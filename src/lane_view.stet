@@ -2,7 +2,7 @@
 import extra/tui { Color, Frame, Style }
 import ./dance { Dance, Strike }
 import ./door { Foot }
-import ./scorecard { Entry, stray_cost }
+import ./scorecard { Entry, stray_cost, window }
 
 // The lane has a rail, the toe's row, the heel's row, another rail and a line of comment.
 const top_row = 2
@@ -76,13 +76,15 @@ fn draw_rails(edit frame: Frame, dance: Dance) {
 fn draw_beat(edit frame: Frame, entry: Entry, dance: Dance) {
   column = column_for(entry.beat.at, dance.lane_time()) else return
   foot = entry.beat.foot
-  is_missed = entry.is_missed(dance.now)
-  if dance.is_in_run_up() and (is_missed or entry.grade is not none) {
+
+  // A faint beat outlasts the run-up for as long as it can be tapped.
+  shows_if_faint = dance.is_in_run_up() or dance.lane_time() <= entry.beat.at + window
+  if shows_if_faint and dance.faint_beats.has(entry.beat) {
     frame.put(column - 1, row_for(foot), token_for(foot), Style {
       color: color_for(foot),
       dim: true,
     })
-  } else if is_missed {
+  } else if entry.is_missed(dance.now) {
     frame.put(column, row_for(foot), "x", Style { color: :red })
   } else if entry.grade is none {
     style = Style { color: :numbered(16), background: color_for(foot), bold: true }

@@ -53,6 +53,18 @@ test "in a run-up, claimed and missed beats are faint, and a free one looks as e
   expect picture(dance).text().lines()[comment_row].is_blank()
 }
 
+test "after a run-up, a faint beat is in sight for just as long as it can be tapped" {
+  (late_by, can_be_tapped) = each((0s, true), (150ms, true), (150ms + 1us, false))
+  var dance = danced_to(3s)
+  dance.start_run_up()
+  dance.advance(2s + late_by)
+  column = column_for(3s, dance.lane_time()) else panic("it's near the mark")
+  cell = picture(dance).text().lines()[row_for(:heel)].char_list()[column]
+  expect not dance.is_in_run_up() and (cell == 'D') == can_be_tapped
+  dance.strike(:heel)
+  expect (dance.card.strays == 0) == can_be_tapped
+}
+
 test "the bar lines go back with the beats" {
   var dance = danced_to(5s)
   dance.start_run_up()

@@ -20,12 +20,6 @@ fn grade_for(error: Duration) -> Grade {
 // A beat, and the grade that it got if it has been claimed.
 pub data Entry { beat: Beat, grade: Grade? = none }
 
-fn Entry.distance_from(self, now: Duration) -> Duration {
-  claim result == if now < @beat.at { @beat.at - now } else { now - @beat.at }
-
-  max(now - @beat.at, @beat.at - now)
-}
-
 // `furthest` is as far as the tune has ever got, which is later than `now` in a run-up.
 fn Entry.is_open_to(self, foot: Foot, now: Duration, furthest: Duration) -> Bool {
   claim result
@@ -34,7 +28,7 @@ fn Entry.is_open_to(self, foot: Foot, now: Duration, furthest: Duration) -> Bool
       and @beat.at - 150ms <= now <= @beat.at + 150ms
       and furthest <= @beat.at + 150ms)
 
-  @is_free(furthest) and @beat.foot == foot and @distance_from(now) <= window
+  @is_free(furthest) and @beat.foot == foot and @beat.distance_from(now) <= window
 }
 
 pub fn Entry.is_free(self, now: Duration) -> Bool { @grade is none and not @is_missed(now) }
@@ -104,14 +98,15 @@ pub fn Scorecard.press(edit self, foot: Foot, now: Duration, furthest: Duration)
   claim if result is :claimed(index, _) {
     every i, rival in old @entries {
       if i != index and rival.is_open_to(foot, now, furthest) {
-        (@entries[index].distance_from(now), index) < (rival.distance_from(now), i)
+        (@entries[index].beat.distance_from(now), index) < (rival.beat.distance_from(now), i)
       }
     }
   }
 
   // The grade and its points follow from how near the press was.
   claim if result is :claimed(index, grade) {
-    (grade, @timing_score - old @timing_score) == reward_for(@entries[index].distance_from(now))
+    (grade, @timing_score - old @timing_score)
+      == reward_for(@entries[index].beat.distance_from(now))
   }
 
   // A stray costs 20, and leaves no debt.
@@ -124,20 +119,27 @@ pub fn Scorecard.press(edit self, foot: Foot, now: Duration, furthest: Duration)
     return :stray
   }
 
-  grade = grade_for(@entries[index].distance_from(now))
+  grade = grade_for(@entries[index].beat.distance_from(now))
   @entries[index].grade = grade
   @timing_score += grade.points
   :claimed(index, grade)
 }
 
-pub fn Scorecard.has_open_beat(self, foot: Foot, now: Duration, furthest: Duration) -> Bool {
-  @entries.any(entry => entry.is_open_to(foot, now, furthest))
+// How far away the beat is that a press would claim.
+pub fn Scorecard.distance_to_open_beat(
+  self,
+  foot: Foot,
+  now: Duration,
+  furthest: Duration,
+) -> Duration? {
+  index = try @nearest_open_beat(foot, now, furthest)
+  @entries[index].beat.distance_from(now)
 }
 
 // Of two beats that are equally near, this picks the first, whose window closes sooner.
 fn Scorecard.nearest_open_beat(self, foot: Foot, now: Duration, furthest: Duration) -> Size? {
   index = try @entries.find_min_by(entry => {
-    (not entry.is_open_to(foot, now, furthest), entry.distance_from(now))
+    (not entry.is_open_to(foot, now, furthest), entry.beat.distance_from(now))
   })
 
   if @entries[index].is_open_to(foot, now, furthest) { index } else { none }

@@ -4,11 +4,17 @@ import ./door { Foot }
 // `at` is the time since the dance began.
 pub data Beat { at: Duration, foot: Foot }
 
+pub fn Beat.distance_from(self, now: Duration) -> Duration {
+  claim result == if now < @at { @at - now } else { now - @at }
+
+  max(now - @at, @at - now)
+}
+
 // Beats are at least 200 ms apart, so a tap that's less than 100 ms from a faint beat is never as
 // near to a free one.
 pub data Tune { title: Text, beats: List<Beat>, bar_length: Duration, length: Duration }
   where every i in 0..beats.size {
-    every j in 0..i { beats[j].at + 200ms <= beats[i].at }
+    every j in 0..i { beats[i].at - beats[j].at >= 200ms }
   }
 
 // The first bar starts this long after the dance does, so that its beats can be seen coming.
