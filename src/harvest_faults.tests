@@ -13,7 +13,7 @@ import ./level { Level }
 const old_book = `{"bests":[1200],"crc32":4280223393}`
 
 // Hits the first beat, for 600, and plays on until the tune has 100 ms to go.
-fn dance_almost_to_the_end(game: HostProcess, door: Int) {
+pub fn dance_almost_to_the_end(game: HostProcess, door: Int) {
   play(game, " ", 3s)
   play(game, "d")
   hurry(game, Level { number: door }.tune().length + 50ms - 3020ms)
@@ -85,7 +85,7 @@ test "a book that's put back during the run is added to, and shown" with scenari
 }
 
 // A save has a second file beside the book, which is also its lock.
-fn is_saving() -> Bool { scenarios.main_host().edit_disk(disk => disk.files.size > 1) }
+pub fn is_saving() -> Bool { scenarios.main_host().edit_disk(disk => disk.files.size > 1) }
 
 test "a game that's stuck in its save holds another up for under two seconds" with scenarios {
   run_as_written()

@@ -1,0 +1,100 @@
+// These tests close the terminal, or send a signal, while a dance on door 6 is being saved. That
+// dance ends at 28.75 s.
+import unix { SignalKind }
+import server/scenarios { HostProcess, read_file, set_disk_fault, write_file }
+import ./book_file { saved_at }
+import ./harvest { expect_next_start, hurry, on_machine, start_game }
+import ./harvest_faults { dance_almost_to_the_end, is_saving }
+import ./hold_up { play }
+
+const five_doors = `{"bests":[0,0,0,0,0],"crc32":3126165921}`
+
+table Stop        | signal: SignalKind {
+  closed_terminal | :hup
+  sighup          | :hup
+  sigterm         | :term
+  sigint          | :int
+}
+
+fn send(game: HostProcess, stop: Stop) {
+  if stop is :closed_terminal { game.close_input() }
+  game.signal(stop.signal)
+}
+
+fn on_door_6(scene: fn(HostProcess)) {
+  run_as_written()
+  on_machine(() => {
+    write_file(saved_at, five_doors)
+    scene(start_game())
+  })
+}
+
+// Hits the first beat, and plays on until this long after the end of the dance.
+fn dance_past_the_end(game: HostProcess, time: Duration) {
+  dance_almost_to_the_end(game, 6)
+  play(game, "", 100ms + time)
+}
+
+// Another game, which is busy with the book until it's killed.
+fn start_stuck_game() -> HostProcess {
+  stuck = start_game()
+  dance_almost_to_the_end(stuck, 6)
+  while not is_saving() { play(stuck, "", 200us) }
+  stuck.signal(:stop)
+  stuck
+}
+
+fn expect_end_by(game: HostProcess, stop: Stop, time: Duration) {
+  expect game.wait_for_exit(time) == Int(stop.signal.exit_code())
+  expect game.terminal_output().contains("\x1b[?1049l")  // It has left the full screen.
+}
+
+fn expect_saved() {
+  expect_next_start(7, ["0", "0", "0", "0", "0", "600", "-", "600"])
+}
+
+test "a save that's waiting for another game is finished before the game ends" with scenarios {
+  stop = each(Stop.all)
+  on_door_6(game => {
+    other = start_stuck_game()
+    dance_past_the_end(game, 500ms)
+    send(game, stop)
+    play(other, "", 300ms)
+    other.signal(:kill)
+    expect_end_by(game, stop, 500ms)
+    expect_saved()
+  })
+}
+
+test "so is a save on a slow disk" with scenarios {
+  on_door_6(game => {
+    set_disk_fault(:slow(800ms))
+    dance_past_the_end(game, 250ms)
+    send(game, :sigterm)
+    expect_end_by(game, :sigterm, 5s)
+    expect_saved()
+  })
+}
+
+test "if the other game never lets go, this one still ends, and leaves the book" with scenarios {
+  stop = each(Stop.all)
+  on_door_6(game => {
+    _ = start_stuck_game()
+    dance_past_the_end(game, 500ms)
+    send(game, stop)
+    expect_end_by(game, stop, 2s - 1ms)
+    expect read_file(saved_at) == five_doors
+  })
+}
+
+test "a signal during a dance leaves no trace" with scenarios {
+  (stop, at) = (each(Stop.all), each(20s, 28740ms))
+  on_door_6(game => {
+    play(game, " ", 3s)
+    play(game, "d")
+    hurry(game, at - 3020ms)
+    send(game, stop)
+    expect_end_by(game, stop, 100ms)
+    expect read_file(saved_at) == five_doors
+  })
+}
