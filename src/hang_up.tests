@@ -98,3 +98,49 @@ test "a signal during a dance leaves no trace" with scenarios {
     expect read_file(saved_at) == five_doors
   })
 }
+
+// The other game lets go well before the save would give up on it, or never.
+type Rival = nobody | lets_go | never_lets_go
+type SyncSeconds = Int where 1 <= it <= 30
+type Trouble { sync_seconds: SyncSeconds, rival: Rival, is_damaged: Bool }
+
+// The book's text and the game's exit code, if the player leaves this long after the dance.
+fn outcome_of(trouble: Trouble, time: Duration, leave: fn(HostProcess)) -> (Text?, Int?) {
+  var outcome: (Text?, Int?) = (none, none)
+  on_door_6(game => {
+    other = if trouble.rival is :nobody { none } else { some(start_stuck_game()) }
+    if trouble.is_damaged { write_file(saved_at, "hello") }
+    set_disk_fault(:slow(1s * trouble.sync_seconds), optional: true)
+    dance_past_the_end(game, time)
+    leave(game)
+    play(game, "", 100ms)
+    if other is some(stuck) and trouble.rival is :lets_go { stuck.signal(:kill) }
+    exit_code = game.wait_for_exit(5m)
+    outcome = (read_file(saved_at), exit_code)
+  })
+
+  outcome
+}
+
+type LateMs = Int where 30 <= it <= 1000
+type Repeats = Int where 1 <= it <= 2
+
+test "however the game is stopped in a save, the book is as it would be after Q" (
+  trouble: Trouble,
+  late_ms: LateMs,
+  stop: Stop,
+  repeats: Repeats,
+  types_first: Bool,
+) with scenarios {
+  time = Duration.from_ms(late_ms)
+  (after_q, _) = outcome_of(trouble, time, game => game.type_text("q"))
+  (after_stop, exit_code) = outcome_of(trouble, time, game => {
+    if types_first { game.type_text("\r d") }
+    for _ in 0..repeats {
+      send(game, stop)
+      play(game, "", 250ms)
+    }
+  })
+
+  expect after_stop == after_q and exit_code == Int(stop.signal.exit_code())
+}
