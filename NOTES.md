@@ -1,5 +1,10 @@
 # Notes
 
+## Open questions
+- Should a signal end the game while its disk has hung? The ticket on closing the terminal says that a game
+  that can't save still ends, but a hung disk can't be told from a slow one. So rule 15 wins: the game
+  waits for the disk without a limit, as it does after Q. SIGQUIT and SIGKILL don't wait for the save.
+
 ## Rules that must always hold
 1. One key press claims at most one beat, and a press that's in time for a free beat of its foot
    always claims one, unless a faint beat of that foot is nearer.
@@ -21,6 +26,7 @@
 12. A beat that I had missed before a pause stays missed. Pausing never gives me a second try at it.
 13. However often I pause, the lane never goes back more than two seconds from the furthest point reached.
 14. A press with a faint beat's foot, less than 100 ms from it, never changes my score, a mug or any beat.
+15. Once a save has begun, closing the terminal keeps my dance whenever Q would have.
 
 ## Other rules
 - In the spec's "the step's force, its position and the door's bracing", the position is the step's. A
@@ -63,5 +69,8 @@
 - A save that works also brings in what the saved book had, from another game or from before it became
   unreadable. "New best!" has to beat that too.
 - The screen waits while the book is saved, and keys that are typed meanwhile are taken afterward.
+- A save begins at the first frame or key after the end of the tune. A signal before that counts as one
+  during the dance.
+- After a signal during a save, the keys that were waiting are dropped, even Q.
 - A book that's empty, cut short, edited by hand or from a newer version counts as damaged.
 - Q exits with 0, Ctrl-C with 130, and having no terminal with 1.

@@ -61,6 +61,9 @@ or empty, it's in `~/.local/state/dancing-on-the-door/harvest-book.json`. The ga
 that folder. **To start afresh, quit the game and remove the book.**
 - It's saved when a tune ends, and merged with whatever other games have saved. A save waits less than
   two seconds for another game.
+- Once a save has begun, closing the terminal, SIGHUP, SIGTERM and SIGINT all wait for it, as Q does, however
+  slow the disk is. The game then ends by that signal, even if the save failed. A signal during a dance
+  leaves no trace, and SIGKILL leaves the old book or the new one.
 - If it can't be read or saved, you can still play, and the screen says "Scores aren't being saved".
   Each tune that you finish tries again to save all of that run's bests.
 - A damaged or unreadable book is never overwritten, so nothing is saved until you remove it or put a
@@ -163,6 +166,8 @@ dance. A *command* is what a key asks for, such as a strike or a pause.
 - The book's file: where it is, that damage is noticed, and that loading and saving report what it held.
   Kills, power cuts, a failing disk, two games at once and the limit on waiting are simulated. The built
   program is run on a book of nearly 100,000 doors.
+- That a closed terminal or a signal waits for a save, leaves the book as Q would, and then ends the game.
+  That's simulated, with a slow disk, another game and a damaged book.
 - What's shown of the book: its list and total, "New best!", which ribbon is next, and the warning.
 - Which braces and tune each door has, where the mugs start, and that a tune's beats are in order.
 - Fairness, on the first six doors. A robot dances each without a miss or a spill, shifting at most one
