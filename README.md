@@ -7,7 +7,8 @@ that the mugs stay aboard.
     stet build
     tmp/main
 
-It needs a terminal of at least 80 columns and 24 rows. There's no sound.
+It needs a terminal of at least 80 columns and 24 rows, and a connection to it that carries
+[100 KB a second](#slow-connections). There's no sound.
 
 | Key | What it does |
 |-|-|
@@ -79,6 +80,23 @@ stopped, the terminal freezes or the machine sleeps. Ctrl-Z during a dance is al
 - A gap of half a second or less counts as time in the tune, and a press in such a gap is judged late.
 - A frozen terminal holds the game up only once it refuses the game's output. Until its buffers are
   full, the game can't tell, and the tune plays on.
+
+## Slow connections
+The game needs about 100 KB a second (0.8 Mbit/s) at 80 columns by 24 rows, and more in a wider window. This
+is what it wrote in dances that hit every beat and shifted plank after each.
+
+| Dance | Average | Busiest second |
+|-|-|-|
+| Door 1 | 31 KB a second | 48 KB |
+| Door 6 | 49 KB a second | 72 KB |
+| Door 4, the busiest of the six tunes | 69 KB a second | 94 KB |
+| Door 4, at 200 columns by 50 rows | 100 KB a second | 133 KB |
+
+On a connection that can't keep up, the screen falls behind the tune, and nothing warns you. Your keys are
+still judged by the tune, so a beat can be missed before you see it reach the mark, and a press for it can
+be a stray. The game pauses only if its output is refused for more than half a second, and that gives back
+no beat that was already missed. On door 6 at 20 KB a second, the screen was half a second behind by the
+first heel, and the pause came only after that.
 
 ## What's proved
 The *lane* is the strip of scrolling beats, and a *frame* is the update that the game makes every 20 ms of a
