@@ -69,6 +69,9 @@ that folder. **To start afresh, quit the game and remove the book.**
   Each tune that you finish tries again to save all of that run's bests.
 - A damaged or unreadable book is never overwritten, so nothing is saved until you remove it or put a
   good one back. It has a checksum, so editing a score by hand damages it.
+- If the book is a symbolic link to a file outside its folder, it's refused: you start at door 1 with
+  "Scores aren't being saved", and that file is left alone. To keep the book elsewhere, link the whole
+  `dancing-on-the-door` folder, which works.
 
 ## Hold-ups
 A hold-up is more than half a second of a dance in which the game doesn't get to run, as when it's
@@ -183,7 +186,7 @@ dance. A *command* is what a key asks for, such as a strike or a pause.
   Q or Ctrl-C counts a tune that has only just ended.
 - The book's file: where it is, that damage is noticed, and that loading and saving report what it held.
   Kills, power cuts, a failing disk, two games at once and the limit on waiting are simulated. The built
-  program is run on a book of nearly 100,000 doors.
+  program is run on a book of nearly 100,000 doors, a linked folder and a linked book.
 - That a closed terminal or a signal waits for a save, leaves the book as Q would, and then ends the game.
   That's simulated, with a slow disk, another game and a damaged book.
 - What's shown of the book: its list and total, "New best!", which ribbon is next, and the warning.

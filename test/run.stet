@@ -101,6 +101,13 @@ fn read_the_book(terminal: net.Conn) {
   wait_for(terminal, edit screen, "2,999,850,000")
 }
 
+const with_a_linked_folder =
+  `mv state/* elsewhere; ln -s ../elsewhere state/dancing-on-the-door; "$PROGRAM"`
+
+// It's the limits in package.stet that refuse this link, so a fake disk can't show it.
+const with_a_linked_book =
+  `mv state/*/*.json book.json; ln -s "$PWD/book.json" elsewhere/harvest-book.json; "$PROGRAM"`
+
 // Nobody will ever write to this pipe, so a read of it wouldn't end.
 const with_a_pipe_for_a_book =
   `cd state/*; rm *.json; mkfifo harvest-book.json; cd ../..; "$PROGRAM"`
@@ -118,5 +125,7 @@ fn main() {
   write_long_book()
   on_terminal(program, terminal => finish_a_door(terminal))
   on_terminal(program, terminal => read_the_book(terminal))
+  on_terminal(exec.any_shell("sh", with_a_linked_folder), terminal => read_the_book(terminal))
+  on_terminal(exec.any_shell("sh", with_a_linked_book), terminal => see_the_warning(terminal))
   on_terminal(exec.any_shell("sh", with_a_pipe_for_a_book), terminal => see_the_warning(terminal))
 }
