@@ -62,9 +62,6 @@ or empty, it's in `~/.local/state/dancing-on-the-door/harvest-book.json`. The ga
 that folder. **To start afresh, quit the game and remove the book.**
 - It's saved when a tune ends, and merged with whatever other games have saved. A save waits less than
   two seconds for another game.
-- Once a save has begun, closing the terminal, SIGHUP, SIGTERM and SIGINT all wait for it, as Q does, however
-  slow the disk is. The game then ends by that signal, even if the save failed. A signal during a dance
-  leaves no trace, and SIGKILL leaves the old book or the new one.
 - If it can't be read or saved, you can still play, and the screen says "Scores aren't being saved".
   Each tune that you finish tries again to save all of that run's bests.
 - A damaged or unreadable book is never overwritten, so nothing is saved until you remove it or put a
