@@ -1,8 +1,7 @@
 import sim
 import system { FakeDisk, FakeEnv }
 import tasks
-
-pub const saved_at = "/state/dancing-on-the-door/harvest-book.json"
+import ./test_helpers/machine { saved_at }
 
 fn with_state_home() -> FakeEnv {
   FakeEnv { vars: Map.of_pairs([("XDG_STATE_HOME", "/state"), ("HOME", "/home/ann")]) }

@@ -1,12 +1,7 @@
 import ./app { App }
 import ./notice_view { danced, sweep }
+import ./test_helpers/screens { listed }
 import ./view { Game }
-
-// The lines between the book's covers, below its headings, with single spaces between the words.
-pub fn listed(screen: Str) -> List<Text> {
-  rows = screen.lines()[4..].filter(line => line.contains("║")).map(line => line.replace("║", ""))
-  rows.filter(row => not row.is_blank()).map(row => row.words().list().join(" "))
-}
 
 test "a new book lists door 1 alone, with a dash and a total of 0" {
   var game = Game()

@@ -1,9 +1,9 @@
 // Plays the whole game by its keys, beside a plain model of README.md's rules. The model takes each
 // door's braces and tune from level.stet, and shares no other code with the game.
 import ./app { Phase }
-import ./book_view { listed }
 import ./door { Foot }
 import ./level { Level }
+import ./test_helpers/screens { listed }
 import ./view { Game, frame_gaps }
 
 type Model {

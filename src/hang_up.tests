@@ -2,10 +2,10 @@
 // dance ends at 28.75 s.
 import unix { SignalKind }
 import server/scenarios { HostProcess, read_file, set_disk_fault, write_file }
-import ./book_file { saved_at }
-import ./harvest { expect_next_start, hurry, on_machine, start_game }
-import ./harvest_faults { dance_almost_to_the_end, is_saving }
-import ./hold_up { play }
+import ./test_helpers/machine {
+  dance_almost_to_the_end, expect_next_start, get_stuck_in_save, hurry, on_machine, play, saved_at,
+  start_game,
+}
 
 const five_doors = `{"bests":[0,0,0,0,0],"crc32":3126165921}`
 
@@ -38,9 +38,7 @@ fn dance_past_the_end(game: HostProcess, time: Duration) {
 // Another game, which is busy with the book until it's killed.
 fn start_stuck_game() -> HostProcess {
   stuck = start_game()
-  dance_almost_to_the_end(stuck, 6)
-  while not is_saving() { play(stuck, "", 200us) }
-  stuck.signal(:stop)
+  get_stuck_in_save(stuck, 6)
   stuck
 }
 

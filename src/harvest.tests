@@ -1,57 +1,10 @@
 // These tests run the real main on a simulated machine, whose disk keeps the book between games.
-import server/scenarios { HostProcess, read_file, remove_file, start_command, write_file }
-import ./book_file { saved_at }
-import ./book_view { listed }
-import ./hold_up { play, screen, stop_for }
-import ./main
-
-pub const warning = "Scores aren't being saved"
-
-pub fn on_machine(scene: fn()) {
-  scenarios.run(main.main, autostart: false, settings: ["XDG_STATE_HOME=/state"], () => scene())
+import server/scenarios { read_file, remove_file, write_file }
+import ./test_helpers/machine {
+  bests_shown, dance, expect_next_start, hurry, on_machine, play, saved_at, screen, start_game,
+  stop_for, warning,
 }
-
-pub fn start_game() -> HostProcess {
-  game = start_command("", has_terminal: true)
-  play(game, "", 1s)
-  game
-}
-
-// Lets time pass in stops that are too short to be hold-ups, which takes far fewer frames.
-pub fn hurry(game: HostProcess, time: Duration) {
-  var left = time
-  while left > 500ms {
-    stop_for(game, 450ms)
-    play(game, "", 1ms)
-    left -= 451ms
-  }
-
-  play(game, "", left)
-}
-
-// Presses these keys at 3.0 s, 3.6 s and so on, and lets the tune end.
-pub fn dance(game: HostProcess, keys: Str) {
-  play(game, " ")
-  hurry(game, 2980ms)
-  for key in keys.chars { play(game, "{key}", 600ms) }
-  hurry(game, 50s)
-}
-
-// The best of each open door, and then the total.
-pub fn bests_shown(game: HostProcess) -> List<Text> {
-  play(game, "b")
-  rows = listed(screen(game))
-  play(game, "b")
-  rows.map(row => row.cut_last(' ').1 else panic("a row has several words"))
-}
-
-pub fn expect_next_start(door: Int, bests: [Text]) {
-  game = start_game()
-  welcome = screen(game)
-  expect welcome.starts_with(" Door {door}: ") and welcome.contains("Space start")
-  expect not welcome.contains(warning) and bests_shown(game) == bests
-  play(game, "q")
-}
+import ./test_helpers/screens { listed }
 
 fn save_1200_on_door_1() {
   game = start_game()

@@ -1,23 +1,17 @@
 // These tests try to lose a best, with quick keys, kills, a failing disk and a second game.
 import io
 import server/scenarios {
-  HostProcess, check_all_or_nothing, check_concurrent, read_file, run_command, set_disk_fault,
-  write_file,
+  check_all_or_nothing, check_concurrent, read_file, run_command, set_disk_fault, write_file,
 }
 import ./book { Book, Score }
-import ./book_file { saved_at }
-import ./harvest { bests_shown, dance, expect_next_start, hurry, on_machine, start_game, warning }
-import ./hold_up { play, screen }
+import ./book_file
 import ./level { Level }
+import ./test_helpers/machine {
+  bests_shown, dance, dance_almost_to_the_end, expect_next_start, get_stuck_in_save, hurry,
+  on_machine, play, saved_at, screen, start_game, warning,
+}
 
 const old_book = `{"bests":[1200],"crc32":4280223393}`
-
-// Hits the first beat, for 600, and plays on until the tune has 100 ms to go.
-pub fn dance_almost_to_the_end(game: HostProcess, door: Int) {
-  play(game, " ", 3s)
-  play(game, "d")
-  hurry(game, Level { number: door }.tune().length + 50ms - 3020ms)
-}
 
 test "a dance is saved however soon a key follows its end" with scenarios {
   run_as_written()
@@ -84,9 +78,6 @@ test "a book that's put back during the run is added to, and shown" with scenari
   })
 }
 
-// A save has a second file beside the book, which is also its lock.
-pub fn is_saving() -> Bool { scenarios.main_host().edit_disk(disk => disk.files.size > 1) }
-
 test "a game that's stuck in its save holds another up for under two seconds" with scenarios {
   run_as_written()
   keys = each("", "r ")
@@ -97,9 +88,7 @@ test "a game that's stuck in its save holds another up for under two seconds" wi
     for key in ["d", "f", "d"] { play(other, key, 600ms) }
     hurry(other, Level { number: 1 }.tune().length - 4800ms)
     play(other, " ")
-    dance_almost_to_the_end(stuck, 2)
-    while not is_saving() { play(stuck, "", 200us) }
-    stuck.signal(:stop)
+    get_stuck_in_save(stuck, 2)
     expect_next_start(2, ["1,200", "-", "1,200"])
 
     play(other, " ", 2200ms)  // The tune ends 150 ms after the run-up.

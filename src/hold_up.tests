@@ -1,35 +1,6 @@
 // These tests run the real main as a process on a simulated machine, where it can be stopped.
-import tasks
-import extra/tui
-import server/scenarios { HostProcess, start_command }
-import ./main
-
-fn on_machine(scene: fn(HostProcess)) {
-  run_as_written()
-  scenarios.run(main.main, autostart: false, () => {
-    game = start_command("", has_terminal: true)
-    play(game, "", 1s)
-    scene(game)
-  })
-}
-
-pub fn play(game: HostProcess, keys: Str, then_wait: Duration = 20ms) {
-  game.type_text(keys)
-  _ = tasks.sleep(then_wait)
-}
-
-pub fn stop_for(game: HostProcess, time: Duration, typed_meanwhile: Str = "") {
-  game.signal(:stop)
-  play(game, "", time / 2)
-  play(game, typed_meanwhile, time / 2)
-  game.signal(:cont)
-}
-
-pub fn screen(game: HostProcess) -> Text {
-  var pane = tui.Pane.new(80, 24, 0)
-  _ = pane.push(game.terminal_output().bytes)
-  pane.frame(0).text()
-}
+import server/scenarios { HostProcess }
+import ./test_helpers/machine { on_machine, play, screen, start_game, stop_for }
 
 // The rows that show the dancer and the mugs.
 fn door_rows(game: HostProcess) -> Text { screen(game).lines()[8..21].join("\n") }
@@ -42,8 +13,10 @@ fn hit_two_beats(game: HostProcess) {
 }
 
 test "a stop pauses the dance where it was, and Space carries on" with scenarios {
+  run_as_written()
   (time, typed) = each((6s, "dfdfddfdf"), (60s, " jdr"))
-  on_machine(game => {
+  on_machine(() => {
+    game = start_game()
     hit_two_beats(game)
     before = door_rows(game)
     stop_for(game, time, typed)
@@ -58,8 +31,10 @@ test "a stop pauses the dance where it was, and Space carries on" with scenarios
 }
 
 test "Q or Ctrl-C that's typed during a stop ends the game when it comes back" with scenarios {
+  run_as_written()
   (key, exit_code) = each(("q", 0), ("\x03", 130))
-  on_machine(game => {
+  on_machine(() => {
+    game = start_game()
     hit_two_beats(game)
     stop_for(game, 60s, " jdr{key}")
     expect game.wait_for_exit(100ms) == exit_code
@@ -67,7 +42,9 @@ test "Q or Ctrl-C that's typed during a stop ends the game when it comes back" w
 }
 
 test "a short stop counts as time in the tune" with scenarios {
-  on_machine(game => {
+  run_as_written()
+  on_machine(() => {
+    game = start_game()
     play(game, " ", 1s)
     stop_for(game, 300ms)
     play(game, "", 1700ms)
@@ -77,7 +54,9 @@ test "a short stop counts as time in the tune" with scenarios {
 }
 
 test "a stop before the dance changes nothing" with scenarios {
-  on_machine(game => {
+  run_as_written()
+  on_machine(() => {
+    game = start_game()
     welcome = screen(game)
     stop_for(game, 5s)
     play(game, "")

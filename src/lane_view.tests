@@ -1,30 +1,5 @@
 import ./level { Level }
-
-// The style of the cell at this column and row.
-fn style_at(frame: Frame, column: Int, row: Int) -> Style {
-  var end = 0
-  for run in frame.runs()[row] {
-    end += run.text.char_count()
-    if column < end { return run.style }
-  }
-
-  Style {}
-}
-
-// The beat that's at the mark in this foot's row, such as "[D]" or "faint [D]", or "" if there's
-// none.
-pub fn beat_at_mark(frame: Frame, foot: Foot) -> Text {
-  if not frame.text().lines()[row_for(foot)].contains("┃{token_for(foot)}┃") { return "" }
-  if style_at(frame, mark_column, row_for(foot)).dim {
-    "faint {token_for(foot)}"
-  } else {
-    token_for(foot)
-  }
-}
-
-pub fn is_mark_lit(frame: Frame, foot: Foot) -> Bool {
-  style_at(frame, mark_column - 2, row_for(foot)).reverse
-}
+import ./test_helpers/screens { beat_at_mark, is_mark_lit }
 
 fn picture(dance: Dance) -> Frame {
   var frame = Frame.new((80, 24))

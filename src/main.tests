@@ -3,8 +3,8 @@ import sockets { FakeSignals }
 import system { FakeDisk, FakeEnv, FakeLog, FakeStdin, FakeStdout }
 import tasks
 import unix { FakeProcess, FakeTerminal, Process }
-import extra/tui
 import ./level { Level }
+import ./test_helpers/screens { text_after }
 
 with Env = FakeEnv { vars: Map.of_pairs([("HOME", "/home/ann")]) },
   Fs, Disk, FileInfo, FileControl = FakeDisk.new(),
@@ -26,10 +26,8 @@ test "q quits, and the terminal is put back" {
 
 // What a terminal would be showing just before the program left the full screen for good.
 fn last_screen() -> Text {
-  var pane = tui.Pane.new(80, 24, 0)
   (drawn, _) = Stdout.out.cut_last_bytes("\x1b[?1049l")
-  _ = pane.push(drawn)
-  pane.frame(0).text()
+  text_after(drawn)
 }
 
 test "sweeping across the first door, on every beat, earns the full score" {

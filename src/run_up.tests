@@ -1,9 +1,8 @@
 // Run-ups as the player sees them. Door 1 begins with a heel at 3.0 s, a toe at 3.6 s and a heel
 // at 4.2 s.
 import server/scenarios
-import ./harvest { expect_next_start, hurry, on_machine, start_game }
-import ./hold_up { play, screen }
-import ./lane_view { beat_at_mark, is_mark_lit }
+import ./test_helpers/machine { expect_next_start, hurry, on_machine, play, screen, start_game }
+import ./test_helpers/screens { beat_at_mark, is_mark_lit }
 import ./view { Game }
 
 fn is_getting_ready(edit game: Game) -> Bool { game.screen().contains("Get ready") }
