@@ -1,4 +1,5 @@
 import ./mugs { Mugs }
+import ./test_helpers/dances { app_on }
 
 // Lets the game run up to this reading of the clock, with a frame every half second.
 fn App.run_until(edit self, clock: Duration) {
@@ -9,9 +10,6 @@ fn App.run_and_apply(edit self, command: Command, clock: Duration) {
   @run_until(clock)
   @apply(command, clock)
 }
-
-// Every earlier door has been finished with a score of 0.
-pub fn app_on(door: Int) -> App { App.new(Book { bests: List.filled(door - 1, 0) }) }
 
 // Whether everything but the book is as if the game had just started on this door.
 fn App.is_afresh_on(self, door: Int) -> Bool {

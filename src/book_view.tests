@@ -1,7 +1,6 @@
 import ./app { App }
-import ./notice_view { danced, sweep }
 import ./test_helpers/screens { listed }
-import ./view { Game }
+import ./test_helpers/session { Game, danced, sweep }
 
 test "a new book lists door 1 alone, with a dash and a total of 0" {
   var game = Game()

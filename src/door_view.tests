@@ -1,19 +1,6 @@
 // The player chooses each step from this picture, so it has to be true of every door.
 import ./door { Foot }
-import ./level { Level }
-
-fn move_to(edit dance: Dance, plank: Plank) {
-  while dance.plank != plank {
-    dance.shift(if plank < dance.plank { :up } else { :down })
-  }
-}
-
-fn dance_on(door: Int, plank: Plank) -> Dance {
-  level = Level { number: door }
-  var dance = Dance.new(level.door(), level.tune())
-  move_to(edit dance, plank)
-  dance
-}
+import ./test_helpers/dances { dance_on, move_to }
 
 // The screen's rows from the top plank down, two for each plank.
 fn picture(dance: Dance) -> List<Text> {
@@ -39,14 +26,16 @@ fn braces_in(rows: [Text]) -> List<Brace> {
 }
 
 test "every brace is drawn as its own kind, between the planks that it joins" {
-  dance = dance_on(each(1..=6), each(0..plank_count))
+  var dance = dance_on(each(1..=6))
+  move_to(edit dance, each(0..plank_count))
   expect braces_in(picture(dance)) == dance.door.braces
 }
 
 fn mug_column(row: Str) -> Int { row.cut_text("███⊃").0.char_count() }
 
 test "each mug's arrow points the way that the next step really sends it" {
-  var dance = dance_on(each(1..=6), each(0..plank_count))
+  var dance = dance_on(each(1..=6))
+  move_to(edit dance, each(0..plank_count))
   before = picture(dance)
   dance.strike(:heel)
   after = picture(dance)
@@ -58,7 +47,8 @@ test "each mug's arrow points the way that the next step really sends it" {
 }
 
 test "a mug has a warning exactly when the next heel spills it, and a puddle at that end after" {
-  var dance = dance_on(each(1..=6), each(0..plank_count))
+  var dance = dance_on(each(1..=6))
+  move_to(edit dance, each(0..plank_count))
   for _ in 0..60 {
     (mugs, before) = (dance.mugs.by_plank, picture(dance))
     dance.strike(:heel)
@@ -97,7 +87,8 @@ fn expect_all_in_sight(dance: Dance) {
 // loose enough for a mug in the middle to have a warning.
 test "wherever a mug has got to, it and the dancer are both in full view" {
   (door, foot) = each((1, Foot.heel), (6, Foot.toe), (70, Foot.toe))
-  var dance = dance_on(door, each(0..plank_count))
+  var dance = dance_on(door)
+  move_to(edit dance, each(0..plank_count))
   for _ in 0..53 {
     dance.strike(foot)
     for plank in 0..plank_count {

@@ -4,7 +4,7 @@ import ./app { Phase }
 import ./door { Foot }
 import ./level { Level }
 import ./test_helpers/screens { listed }
-import ./view { Game, frame_gaps }
+import ./test_helpers/session { Game, Keys, frame_gaps }
 
 type Model {
   door: Int,
@@ -204,23 +204,10 @@ fn expect_screen_of(model: Model, screen: Str) {
   }
 }
 
-table Press | keys: Str {
-  space     | " "
-  heel      | "d"
-  toe       | "f"
-  stamp     | "ddddddd"
-  up        | "k"
-  down      | "j"
-  retry     | "r"
-  enter     | "\r"
-  book      | "b"
-  ctrl_z    | "\x1a"
-}
-
 // A wait is at least a frame long, so that the screen has caught up by its end.
 type WaitMs = Int where 20 <= it <= 700
 type StopMs = Int where 20 <= it <= 1000
-type Move = press(Press) | wait(WaitMs) | sit_out | stop(StopMs, Press?) | long_stop(Press?)
+type Move = press(Keys) | wait(WaitMs) | sit_out | stop(StopMs, Keys?) | long_stop(Keys?)
 type Moves = List<Move> where it.size <= 30
 type StartingDoor = Int where 1 <= it <= 14
 
@@ -229,12 +216,11 @@ test "any keys, waits and stops, on any door, match the model" (door: StartingDo
   play_both(edit game, edit model, " ", 2900ms)
   for move in moves {
     match move {
-      :press(press) => play_both(edit game, edit model, press.keys)
+      :press(keys) => play_both(edit game, edit model, keys.text)
       :wait(ms) => play_both(edit game, edit model, "", Duration.from_ms(ms))
       :sit_out => play_both(edit game, edit model, "", 1m)
-      :stop(ms, press) =>
-        stop_both(edit game, edit model, Duration.from_ms(ms), press?.keys else "")
-      :long_stop(press) => stop_both(edit game, edit model, 1m, press?.keys else "")
+      :stop(ms, keys) => stop_both(edit game, edit model, Duration.from_ms(ms), keys?.text else "")
+      :long_stop(keys) => stop_both(edit game, edit model, 1m, keys?.text else "")
     }
   }
 }
@@ -248,7 +234,7 @@ test "in any phase, a stop on either side of each limit matches the model" {
   if keys == " " and each(false, true) { play_both(edit game, edit model, "  ", 1600ms) }
   stop_both(edit game, edit model, each(500ms, 500ms + 1us, 1m))
   play_both(edit game, edit model, "", each(0s, 250ms - 1us, 250ms))
-  play_both(edit game, edit model, each(Press.all).keys, 100ms)
+  play_both(edit game, edit model, each(Keys.all).text, 100ms)
 }
 
 test "Space carries on after a Ctrl-Z that was typed during a stop" {

@@ -1,4 +1,4 @@
-import ./level { Level }
+import ./test_helpers/dances { dance_on }
 import ./test_helpers/screens { beat_at_mark, is_mark_lit }
 
 fn picture(dance: Dance) -> Frame {
@@ -9,8 +9,7 @@ fn picture(dance: Dance) -> Frame {
 
 // Door 1, with a heel at 3.0 s that's claimed, a toe at 3.6 s that's missed and a heel at 4.2 s.
 fn danced_to(furthest: Duration) -> Dance {
-  level = Level { number: 1 }
-  var dance = Dance.new(level.door(), level.tune())
+  var dance = dance_on(1)
   dance.advance(3s)
   dance.strike(:heel)
   dance.advance(furthest - 3s)

@@ -2,12 +2,8 @@
 import ./dance { Dance }
 import ./door { Foot, plank_count }
 import ./mugs { Mugs, door_length }
+import ./test_helpers/dances { dance_on, move_to }
 import ./tune { Beat }
-
-fn start(number: Int) -> Dance {
-  level = Level { number }
-  Dance.new(level.door(), level.tune())
-}
 
 // This grows steeply as any mug nears either end.
 fn danger(mugs: Mugs) -> Int {
@@ -30,19 +26,13 @@ fn best_outlook(door: Door, mugs: Mugs, plank: Plank, beats: [Beat]) -> Int {
   outlooks.min() else panic("a plank is within reach of itself")
 }
 
-fn move_to(edit dance: Dance, plank: Plank) {
-  while dance.plank != plank {
-    dance.shift(if plank < dance.plank { :up } else { :down })
-  }
-}
-
 fn hit(edit dance: Dance, beat: Beat) {
   dance.advance(beat.at - dance.now)
   dance.strike(beat.foot)
 }
 
 test "each named door can be danced cleanly, shifting at most one plank between beats" {
-  var dance = start(each(1..=6))
+  var dance = dance_on(each(1..=6))
   beats = dance.tune.beats
   for index, beat in beats {
     upcoming = beats[index..].first_items(4)
@@ -58,7 +48,7 @@ test "each named door can be danced cleanly, shifting at most one plank between 
 
 // Hits every beat, on each of these planks in turn and then round again.
 fn danced_on(number: Int, planks: [Plank]) -> Dance {
-  var dance = start(number)
+  var dance = dance_on(number)
   for index, beat in copy dance.tune.beats {
     move_to(edit dance, planks[index % planks.size])
     hit(edit dance, beat)
@@ -82,7 +72,7 @@ test "on every named door, standing still costs at least two mugs, and a third o
 }
 
 test "mashing both keys earns less than a tenth of the timing score" {
-  var dance = start(each(1..=6))
+  var dance = dance_on(each(1..=6))
   period = each(60ms, 130ms)
   while not dance.is_over() {
     for foot in Foot.all { dance.strike(foot) }
@@ -105,7 +95,7 @@ table feet_for(drumming: Drumming, is_even_turn: Bool) -> List<Foot> {
 
 // What drumming on one plank scores, from the first beat on, as a percentage of a perfect dance.
 fn percent_for(number: Int, plank: Plank, drumming: Drumming, period: Duration) -> Int {
-  var dance = start(number), is_even_turn = true
+  var dance = dance_on(number), is_even_turn = true
   move_to(edit dance, plank)
   dance.advance(dance.tune.beats[0].at)
   while not dance.is_over() {

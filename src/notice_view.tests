@@ -1,21 +1,4 @@
-import ./view { Game }
-
-// Hits every beat of door 1: first the perfect ones, then the good ones, and the rest raggedly.
-// After each beat it types the next of `shifts`, going round again when those run out.
-pub fn danced(perfect: Int, good: Int, shifts: Str) -> Game {
-  var game = Game()
-  game.play(" ")
-  for index, beat in copy game.app.dance.tune.beats {
-    late_by = if index < perfect { 0ms } else if index < perfect + good { 80ms } else { 120ms }
-    game.play("", beat.at + late_by - game.app.dance.now)
-    game.play("{if beat.foot is :heel { "d" } else { "f" }}{Char(shifts[index % shifts.size])}")
-  }
-
-  game.play("", 1m)
-  game
-}
-
-pub const sweep = "jjjkkkkkjj"
+import ./test_helpers/session { Game, danced, sweep }
 
 // Standing still for the first ten beats spills one mug.
 const late_sweep = ".".repeat(10) + sweep.repeat(6)

@@ -3,7 +3,7 @@
 import server/scenarios
 import ./test_helpers/machine { expect_next_start, hurry, on_machine, play, screen, start_game }
 import ./test_helpers/screens { beat_at_mark, is_mark_lit }
-import ./view { Game }
+import ./test_helpers/session { Game }
 
 fn is_getting_ready(edit game: Game) -> Bool { game.screen().contains("Get ready") }
 

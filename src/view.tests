@@ -1,65 +1,5 @@
-// A Session runs the view with no terminal.
-import ./app { app_on }
 import ./door { Foot }
-
-pub type Game { pub app: App, session: ui.Session }
-
-pub fn Game.new(size: (Int, Int) = (80, 24), door: Int = 1) -> Game {
-  Game { app: app_on(door), session: ui.Session.new(size) }
-}
-
-pub fn Game.frame(edit self) -> Frame {
-  edit app = @app
-  @session.render((edit provider) => with ui.View = edit provider { show(edit app) })
-}
-
-pub fn Game.screen(edit self) -> Text { @frame().text() }
-
-pub fn Game.resize(edit self, size: (Int, Int)) { @session.resize(size) }
-
-// A Session takes no more keys after Ctrl-Z. So `fg` is a new one, with the same size and clock.
-fn Game.bring_back(edit self) {
-  var elapsed = 0s
-  edit app = @app
-  frame = @session.render((edit provider) => with ui.View = edit provider {
-    elapsed = ui.elapsed()
-    show(edit app)
-  })
-
-  @session = ui.Session.new((frame.columns, frame.rows))
-  @session.advance(elapsed)
-}
-
-// Cuts a wait into the gaps between frames. To keep the tests quick, those are nearly half a second
-// long. None is shorter than a frame, unless the whole wait is.
-pub fn frame_gaps(wait: Duration) -> List<Duration> {
-  var gaps = List<Duration>(), left = wait
-  while left > 440ms {
-    gaps.push(400ms)
-    left -= 400ms
-  }
-
-  gaps + [left]
-}
-
-// Types the keys, and then lets time pass with the game running.
-pub fn Game.play(edit self, keys: Str, then_wait: Duration = 0s) {
-  @session.send_keys(keys)
-  if keys.contains("\x1a") { @bring_back() }
-  _ = @screen()
-  for gap in frame_gaps(then_wait) {
-    @session.advance(gap)
-    if @app.phase is :dancing { _ = @screen() }
-  }
-
-  _ = @screen()
-}
-
-// Lets time pass without running the game, and then brings it back with these keys waiting.
-pub fn Game.stop_for(edit self, time: Duration, typed_meanwhile: Str = "") {
-  @session.advance(time)
-  @play(typed_meanwhile)
-}
+import ./test_helpers/session { Game, Keys }
 
 test "D is the heel and F is the toe, with or without Caps Lock" {
   (heel, toe) = each(("d", "f"), ("D", "F"))
@@ -124,7 +64,7 @@ fn game_in(phase: Phase) -> Game {
 test "Q quits at any point, even in a window that's too small" {
   var game = game_in(each(Phase.all))
   game.play(each("", "b"))
-  game.session.resize(each((80, 24), (20, 5), (1, 1), (0, 0)))
+  game.resize(each((80, 24), (20, 5), (1, 1), (0, 0)))
   game.play(each("q", "Q"))
   expect game.session.has_quit()
 }
@@ -268,11 +208,11 @@ test "a large window has the game in its middle" {
 test "a window that's too small pauses the dance, and says so" {
   var game = Game()
   game.play(" ", 1s)
-  game.session.resize(each((79, 24), (80, 23)))
+  game.resize(each((79, 24), (80, 23)))
   game.play("", 20ms)
   game.play("", 1m)
   expect game.screen().contains("needs 80 columns")
-  game.session.resize((80, 24))
+  game.resize((80, 24))
   expect game.screen().contains("Paused") and game.app.dance.now == 1020ms
 }
 
@@ -287,7 +227,7 @@ test "a step between the window's shrinking and the next frame doesn't count" {
   var game = Game()
   game.play(" ", 3s)
   before = game.app.dance
-  game.session.resize((80, 23))
+  game.resize((80, 23))
   game.play("d")
   expect game.app.dance == before
 }
@@ -296,7 +236,7 @@ test "holding Space in a window that's too small doesn't play the tune" {
   var game = Game()
   game.play(" ", 1s)
   game.play(" ")
-  game.session.resize((79, 24))
+  game.resize((79, 24))
   for _ in 0..100 { game.play(" ", 30ms) }
   expect game.app.dance.now == 1s
 }
@@ -304,72 +244,60 @@ test "holding Space in a window that's too small doesn't play the tune" {
 test "Ctrl-Z in a dance is a hold-up, even if the window has just become too small" {
   var game = game_in(:dancing)
   before = game.app.dance
-  game.session.resize((79, 24))
+  game.resize((79, 24))
   game.play("\x1a")
-  game.session.resize((80, 24))
+  game.resize((80, 24))
   game.play(each("", " ", "r", "d", "j"), 1s)
   expect game.app.phase is :paused and game.app.dance == before
 }
 
 test "a result isn't thrown away while the window is too small to show it" {
   var game = game_in(:finished)
-  game.session.resize((79, 24))
+  game.resize((79, 24))
   game.play(each("\r", "r"))
-  game.session.resize((80, 24))
+  game.resize((80, 24))
   expect game.screen().contains("67 missed, 1 stray")
 }
 
-type Action =
-  | space
-  | heel
-  | toe
-  | up
-  | down
-  | retry
-  | enter
-  | book
-  | wait(u8)
-  | sit_out
-  | resize(u8, u8)
+type Action = press(Keys) | wait(u8) | sit_out | resize(u8, u8)
 
-type Actions = List<Action> where it.size <= 30
+// Each generated action has a few keys before it, so that most of what a test does is typing.
+type Burst = List<Keys> where it.size <= 5
+type Turns = List<(Burst, Action)> where it.size <= 30
+
+fn actions_in(turns: Turns) -> List<Action> {
+  turns.flat_map(((burst, action)) => burst.map(keys => Action.press(keys)) + [action])
+}
 
 fn Game.act(edit self, action: Action) {
   match action {
-    :space => @play(" ")
-    :heel => @play("d")
-    :toe => @play("f")
-    :up => @play("k")
-    :down => @play("j")
-    :retry => @play("r")
-    :enter => @play("\r")
-    :book => @play("b")
+    :press(keys) => @play(keys.text)
     :wait(frames) => @play("", frame_period * frames)
     :sit_out => @play("", 1m)
-    :resize(columns, rows) => @session.resize((Int(columns), Int(rows)))
+    :resize(columns, rows) => @resize((Int(columns), Int(rows)))
   }
 
   _ = @screen()
 }
 
-test "any keys, waits and window sizes can be drawn, and only steps move mugs" (actions: Actions) {
+test "any keys, waits and window sizes can be drawn, and only steps move mugs" (turns: Turns) {
   var game = Game()
   game.play(" ")
-  for action in actions {
+  for action in actions_in(turns) {
     before = game.app.dance
     game.act(action)
-    if action is not :heel | :toe | :retry | :enter {
+    if action is not :press(:heel | :toe | :stamp | :retry | :enter) {
       expect game.app.dance.mugs == before.mugs and game.app.dance.card == before.card
     }
   }
 }
 
-test "a game that can't be seen is just as it was left" (phase: Phase, actions: Actions) {
+test "a game that can't be seen is just as it was left" (phase: Phase, turns: Turns) {
   var game = game_in(phase)
-  game.session.resize((79, 24))
+  game.resize((79, 24))
   game.play("", frame_period)  // A dance pauses at the next frame.
   left = game.app
-  for action in actions {
+  for action in actions_in(turns) {
     if action is :resize(columns, rows) and columns >= 80 and rows >= 24 { continue }
     game.act(action)
     expect game.app.phase == left.phase and game.app.level == left.level
@@ -377,7 +305,7 @@ test "a game that can't be seen is just as it was left" (phase: Phase, actions: 
   }
 
   // The keys work again as soon as there's room.
-  game.session.resize((80, 24))
+  game.resize((80, 24))
   game.play("r ")
   expect game.app.phase is :dancing
 }
