@@ -1,4 +1,4 @@
-// These tests run the real main on a simulated machine, whose disk keeps the book between games.
+// What the harvest book keeps from one game to the next, on a simulated machine.
 import server/scenarios { read_file, remove_file, write_file }
 import ./test_helpers/machine {
   bests_shown, dance, expect_next_start, hurry, on_machine, play, saved_at, screen, start_game,

@@ -1,3 +1,4 @@
+// What each key does, and what the screen then shows.
 import ./door { Foot }
 import ./test_helpers/session { Game, Keys }
 

@@ -1,4 +1,4 @@
-// These tests run the real main as a process on a simulated machine, where it can be stopped.
+// Hold-ups in which the process is stopped, on a simulated machine.
 import server/scenarios { HostProcess }
 import ./test_helpers/machine { on_machine, play, screen, start_game, stop_for }
 

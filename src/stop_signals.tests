@@ -1,5 +1,5 @@
-// These tests close the terminal, or send a signal, while a dance on door 6 is being saved. That
-// dance ends at 28.75 s.
+// What a closed terminal, SIGHUP, SIGTERM and SIGINT do to a dance and to its save. The dance is on
+// door 6, and ends at 28.75 s.
 import unix { SignalKind }
 import server/scenarios { HostProcess, read_file, set_disk_fault, write_file }
 import ./test_helpers/machine {
