@@ -8,7 +8,7 @@ import ./book_file
 import ./level { Level }
 import ./test_helpers/machine {
   bests_shown, dance, dance_almost_to_the_end, expect_next_start, get_stuck_in_save, hurry,
-  on_machine, play, saved_at, screen, start_game, warning,
+  machine_settings, on_machine, play, saved_at, screen, start_game, warning,
 }
 
 const old_book = `{"bests":[1200],"crc32":4280223393}`
@@ -128,7 +128,7 @@ fn bookkeeper() -> u8 {
 
 test "a save is all or nothing, and two can overlap at any point" with scenarios {
   (has_book, overlaps) = (each(false, true), each(false, true))
-  scenarios.run(bookkeeper, autostart: false, settings: ["XDG_STATE_HOME=/state"], () => {
+  scenarios.run(bookkeeper, autostart: false, settings: machine_settings, () => {
     if has_book { expect run_command("1200").exit_code == 0 }
     if overlaps {
       check_concurrent("600 600", "1800", reads: ["show"], busy: ["busy"])

@@ -45,3 +45,28 @@ test "a tie isn't a new best, and nor is 0 on a new door" {
     game.play("r")
   }
 }
+
+test "the result's remark goes by the mugs that are left" {
+  (door, remark, sum) = each(
+    (6, "Not a drop spilled!", "timing 100 × 6 mugs = 600"),
+    (24, "A little for the floor, and plenty left to drink.", "timing 100 × 5 mugs = 500"),
+    (48, "Somebody fetch a mop.", "timing 100 × 3 mugs = 300"),
+  )
+
+  var game = Game(door: door)
+  game.play(" ", 3s)
+  game.play("d", 1m)
+  expect game.screen().lines()[2..4].map(line => line.trim()) == [remark, sum]
+}
+
+test "a result with no mug left says so, and still counts the beats and the strays" {
+  var game = Game(door: 48)
+  game.play(" ", 500ms)
+  game.play("kk" + "dddj".repeat(6), 2500ms)
+  game.play("d", 1m)
+  expect game.screen().lines()[2..5].map(line => line.trim()) == [
+    "Not a mug left. The barn has gone very quiet.",
+    "timing 100 × 0 mugs = 0",
+    "1 perfect, 0 good, 0 ragged, 76 missed, 18 stray",
+  ]
+}

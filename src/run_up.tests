@@ -84,6 +84,16 @@ test "a run-up that's paused or held up begins afresh, however often" {
   expect_whole_run_up(edit game)
 }
 
+test "a pause in a run-up says so, and leaves a faint beat where it is" {
+  var game = Game()
+  game.play(" ", 3s)
+  game.play("d", 900ms)
+  game.play("  ", 1100ms)
+  game.play(" ", each(0s, 1m))
+  expect game.screen().contains("Paused") and not is_getting_ready(edit game)
+  expect beat_at_mark(game.frame(), :heel) == "faint [D]"
+}
+
 test "tapping along lights the mark, and changes neither the score nor the mugs" {
   var game = after_two_beats(), untapped = after_two_beats()
   mugs = game.app.dance.mugs
@@ -266,6 +276,17 @@ test "a press halfway between a faint beat and a free one claims the free one" {
   expect game.screen().contains("Good, a touch early")
   game.play("f")
   expect game.screen().contains("Stray step") and game.screen().contains("timing 240 × 6 mugs")
+}
+
+test "a very late press for a free beat is a tap if the faint beat after it is nearer" {
+  (press_at, timing) = each((1990ms, 60), (1870ms, 160), (1730ms, 90))
+  var game = Game(door: 6)
+  game.play(" ", 3520ms)
+  game.play("f", 10ms)
+  expect game.screen().contains("timing 60 × 6 mugs")
+  game.play("  ", press_at)
+  game.play("f")
+  expect game.screen().contains("timing {timing} × 6 mugs")
 }
 
 test "a beat that's claimed in a run-up doesn't become faint" {

@@ -1,10 +1,12 @@
 // What a closed terminal, SIGHUP, SIGTERM and SIGINT do to a dance and to its save. The dance is on
 // door 6, and ends at 28.75 s.
+import sockets
 import unix { SignalKind }
 import server/scenarios { HostProcess, read_file, set_disk_fault, write_file }
+import ./main
 import ./test_helpers/machine {
-  dance_almost_to_the_end, expect_next_start, get_stuck_in_save, hurry, on_machine, play, saved_at,
-  start_game,
+  dance_almost_to_the_end, expect_next_start, get_stuck_in_save, hurry, machine_settings,
+  on_machine, play, saved_at, screen, start_game,
 }
 
 const five_doors = `{"bests":[0,0,0,0,0],"crc32":3126165921}`
@@ -71,6 +73,53 @@ test "so is a save on a slow disk" with scenarios {
     send(game, :sigterm)
     expect_end_by(game, :sigterm, 5s)
     expect_saved()
+  })
+}
+
+test "a signal ends the game after the save, even if Q was typed first" with scenarios {
+  on_door_6(game => {
+    other = start_stuck_game()
+    dance_past_the_end(game, 300ms)
+    play(game, "q", 200ms)
+    send(game, :sigterm)
+    play(other, "", 300ms)
+    other.signal(:kill)
+    expect_end_by(game, :sigterm, 500ms)
+    expect_saved()
+  })
+}
+
+// The simulated machine can't start a process with a signal ignored, as nohup does. So this drops
+// SIGHUP around main, and leaves it out of what main catches, as the real `Signals.catch` would.
+fn main_ignoring_sighup() -> u8 {
+  sockets.ignore_signals([:hup], () => with Signals = WithoutSighup {} { main.main() })
+}
+
+data WithoutSighup {}
+
+WithoutSighup is Signals {
+  forward open_queue, release, received, exit_with_signal
+
+  fn catch(self, these: [SignalKind], mutes: Bool, ms: Int) -> Signals.catch {
+    Signals.catch(these.filter(signal => signal is not :hup), mutes, ms)
+  }
+}
+
+test "a game that was started with SIGHUP ignored carries on after one in its save" with scenarios {
+  run_as_written()
+  scenarios.run(main_ignoring_sighup, autostart: false, settings: machine_settings, () => {
+    write_file(saved_at, five_doors)
+    (game, other) = (start_game(), start_stuck_game())
+    dance_past_the_end(game, 500ms)
+    send(game, :sighup)
+    play(other, "", 300ms)
+    other.signal(:kill)
+    play(game, "", 1s)
+    expect screen(game).contains("timing 100 × 6 mugs = 600") and screen(game).contains("New best!")
+    expect_saved()
+    expect game.exit_code() is none
+    play(game, "q")
+    expect game.exit_code() == 0
   })
 }
 

@@ -172,6 +172,16 @@ test "a mug gets a warning when one more heel would spill it" {
   expect game.screen().lines()[12].contains("!")
 }
 
+test "door 22 is the first on which one heel spills the mug underfoot, and its welcome warns of it" {
+  (door, spills, tally) =
+    each((21, false, "timing 100 × 6 mugs"), (22, true, "timing 100 × 5 mugs"))
+  var game = Game(door: door)
+  expect game.screen().lines()[12].contains("!") == spills
+  game.play(" ", 3s)
+  game.play("d")
+  expect game.screen().contains(tally) and game.screen().lines()[12].contains("!") == not spills
+}
+
 test "the game opens with the tune's name and how to play" {
   var game = Game()
   expect game.screen().contains("Gleaner's Walk") and game.screen().contains("D for a heel")

@@ -6,11 +6,12 @@ import ../level { Level }
 import ../main
 import ./screens { listed, text_after }
 
+pub const machine_settings = ["XDG_STATE_HOME=/state"]
 pub const saved_at = "/state/dancing-on-the-door/harvest-book.json"
 pub const warning = "Scores aren't being saved"
 
 pub fn on_machine(scene: fn()) {
-  scenarios.run(main.main, autostart: false, settings: ["XDG_STATE_HOME=/state"], () => scene())
+  scenarios.run(main.main, autostart: false, settings: machine_settings, () => scene())
 }
 
 pub fn start_game() -> HostProcess {
