@@ -57,10 +57,10 @@ pub type App {
   claim every method { loses_nothing(old @book, @book) }
 
   // **Only time ends the tune,** whatever has become of the mugs or the score.
-  claim (@phase is :finished) == (@dance.now > @dance.tune.length + 150ms)
+  claim (@phase is :finished) == (@dance.furthest > @dance.tune.length + 150ms)
 
   // **The tune never leaps ahead,** by these methods or by any that's added later.
-  claim every method { @dance.now <= max(old @dance.now + 500ms, 0s) }
+  claim every method { @dance.furthest <= max(old @dance.furthest + 500ms, 0s) }
 
   // Nor does the lane.
   claim every method {
@@ -75,14 +75,14 @@ pub type App {
   // either.
   claim every method {
     if @phase is not :ready and @clock >= old @clock {
-      @dance.now >= old @dance.now and keeps_misses(old @dance, @dance)
+      @dance.furthest >= old @dance.furthest and keeps_misses(old @dance, @dance)
     }
   }
 
 spec fn keeps_misses(earlier: Dance, later: Dance) -> Bool {
   every i, entry in earlier.card.entries {
-    if entry.grade is none and earlier.now > entry.beat.at + 150ms {
-      later.card.entries.get(i) == entry and later.now > entry.beat.at + 150ms
+    if entry.grade is none and earlier.furthest > entry.beat.at + 150ms {
+      later.card.entries.get(i) == entry and later.furthest > entry.beat.at + 150ms
     }
   }
 }
@@ -101,7 +101,7 @@ spec fn App.dance_at(self, clock: Duration) -> Dance {
 // The phase that a command meets if it comes at this reading of the clock.
 spec fn App.phase_at(self, clock: Duration) -> Phase {
   if @is_held_up(clock) { return :paused }
-  if @dance_at(clock).now > @dance.tune.length + 150ms { :finished } else { @phase }
+  if @dance_at(clock).furthest > @dance.tune.length + 150ms { :finished } else { @phase }
 }
 
 // Whether a command at this reading comes within a quarter of a second of the end of a hold-up.

@@ -29,7 +29,7 @@ test "before the start, the dancer can walk about, but the tune and the mugs wai
   var app = App.new()
   app.apply(:shift(:down), 1s)
   app.apply(:strike(:heel), 3s)
-  expect app.dance.plank == 3 and app.dance.now == 0s and app.dance.mugs == Mugs.new()
+  expect app.dance.plank == 3 and app.dance.furthest == 0s and app.dance.mugs == Mugs.new()
 }
 
 test "beats are timed from the start, and the tune ends by itself" {
@@ -144,7 +144,7 @@ test "a retry keeps the door that's out, from a pause or after the tune" {
 test "a dance that's under way can't be started again, or left for the next door from a pause" {
   var app = app_with_no_mugs(2)
   app.run_and_apply(:retry, 1s)
-  expect app.phase is :dancing and app.dance.now == 1s
+  expect app.phase is :dancing and app.dance.furthest == 1s
   app.run_and_apply(:start_or_pause, 2s)
   app.apply(:bring_door, 1m)
   expect app.phase is :paused and app.level.number == 2

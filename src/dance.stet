@@ -22,7 +22,7 @@ pub type Dance {
   pub readonly mugs: Mugs,
   pub readonly plank: Plank = starting_plank,
   // The furthest point that the tune has reached. It waits there during a run-up.
-  pub readonly now: Duration = 0s,
+  pub readonly furthest: Duration = 0s,
   // How far the lane is behind that point, which is 0s except in a run-up.
   pub readonly run_up_left: Duration = 0s,
   // The beats that had been claimed or missed when the latest run-up began.
@@ -32,7 +32,7 @@ pub type Dance {
   last_tap: Tap? = none,
 }
   // **The lane is never more than two seconds back,** however many run-ups there have been.
-  claim @now - 2s <= @lane_time() <= @now and 0s <= @run_up_left <= 2s
+  claim @furthest - 2s <= @lane_time() <= @furthest and 0s <= @run_up_left <= 2s
 
   // The beats on the card are the tune's own.
   claim @card.entries.size == @tune.beats.size
@@ -46,7 +46,7 @@ pub type Dance {
 
 spec fn Dance.is_claimed_or_missed(self, beat: Beat) -> Bool {
   any entry in @card.entries {
-    entry.beat == beat and (entry.grade is not none or @now > beat.at + 150ms)
+    entry.beat == beat and (entry.grade is not none or @furthest > beat.at + 150ms)
   }
 }
 
@@ -56,7 +56,7 @@ spec fn undoes_nothing(earlier: Dance, later: Dance) -> Bool {
   later.door == earlier.door
     and later.tune == earlier.tune
     and every i, entry in earlier.card.entries {
-      if entry.grade is not none or earlier.now > entry.beat.at + 150ms {
+      if entry.grade is not none or earlier.furthest > entry.beat.at + 150ms {
         later.card.entries.get(i) == entry
       }
     }
@@ -69,7 +69,7 @@ pub fn Dance.new(door: Door, tune: Tune) -> Dance {
   // A dance begins with all six mugs aboard and nothing scored.
   claim result.door == door
     and result.tune == tune
-    and result.now == 0s
+    and result.furthest == 0s
     and result.run_up_left == 0s
     and result.faint_beats.is_empty()
   claim result.mugs.by_plank.all(mug => mug is :standing(_))
@@ -80,15 +80,15 @@ pub fn Dance.new(door: Door, tune: Tune) -> Dance {
 }
 
 // The last beat's window stays open to its end, even if the tune stops sooner.
-pub fn Dance.is_over(self) -> Bool { @now > @tune.length + window }
+pub fn Dance.is_over(self) -> Bool { @furthest > @tune.length + window }
 
 pub fn Dance.is_in_run_up(self) -> Bool { @run_up_left > 0s }
 
 // The point in the tune that's at the mark.
 pub fn Dance.lane_time(self) -> Duration {
-  claim result == @now - @run_up_left
+  claim result == @furthest - @run_up_left
 
-  @now - @run_up_left
+  @furthest - @run_up_left
 }
 
 // Takes the lane back from the furthest point, even if it's partway through another run-up.
@@ -102,15 +102,16 @@ pub fn Dance.start_run_up(edit self) {
     last_tap: none,
   })
 
-  claim if @now >= 0s { @lane_time() == max(@now - 2s, 0s) }
+  claim if @furthest >= 0s { @lane_time() == max(@furthest - 2s, 0s) }
 
   // Every beat that has been claimed or missed becomes faint.
   claim every entry in @card.entries {
-    if entry.grade is not none or @now > entry.beat.at + 150ms { @faint_beats.has(entry.beat) }
+    if entry.grade is not none or @furthest > entry.beat.at + 150ms { @faint_beats.has(entry.beat) }
   }
 
-  @run_up_left = @now.clamp(0s, run_up_length)
-  @faint_beats = @card.entries.filter(entry => not entry.is_free(@now)).map(entry => entry.beat)
+  @run_up_left = @furthest.clamp(0s, run_up_length)
+  @faint_beats =
+    @card.entries.filter(entry => not entry.is_free(@furthest)).map(entry => entry.beat)
 
   // The lane is going back to before these, so they would show for the whole run-up.
   (@last_strike, @last_tap) = (none, none)
@@ -122,17 +123,17 @@ pub fn Dance.advance(edit self, time: Duration) {
   require time >= 0s
 
   // Time alone moves no mug and claims no beat.
-  claim identical(self, Dance { ..old self, now: @now, run_up_left: @run_up_left })
-  claim if old @run_up_left == 0s { @now == old @now + time and @run_up_left == 0s }
+  claim identical(self, Dance { ..old self, furthest: @furthest, run_up_left: @run_up_left })
+  claim if old @run_up_left == 0s { @furthest == old @furthest + time and @run_up_left == 0s }
 
   // The lane keeps its usual speed, and the tune moves only once the lane has caught up with it.
-  claim if old @now >= 0s {
-    @lane_time() == (old self).lane_time() + time and @now == max(old @now, @lane_time())
+  claim if old @furthest >= 0s {
+    @lane_time() == (old self).lane_time() + time and @furthest == max(old @furthest, @lane_time())
   }
 
   caught_up = time.clamp(0s, @run_up_left)
   @run_up_left -= caught_up
-  @now += time - caught_up
+  @furthest += time - caught_up
 }
 
 // Moves the dancer over by one plank, unless that would be off the door.
@@ -153,7 +154,7 @@ spec fn Dance.is_in_time(self, foot: Foot) -> Bool {
     entry.grade is none
       and entry.beat.foot == foot
       and entry.beat.at - 150ms <= @lane_time() <= entry.beat.at + 150ms
-      and @now <= entry.beat.at + 150ms
+      and @furthest <= entry.beat.at + 150ms
   }
 }
 
@@ -165,7 +166,7 @@ spec fn Dance.distance_to(self, beat: Beat) -> Duration {
 spec fn Dance.is_at_faint_beat(self, foot: Foot) -> Bool {
   any faint in @faint_beats {
     faint.foot == foot and @distance_to(faint) <= 150ms and every entry in @card.entries {
-      if entry.beat.foot == foot and entry.grade is none and @now <= entry.beat.at + 150ms {
+      if entry.beat.foot == foot and entry.grade is none and @furthest <= entry.beat.at + 150ms {
         @distance_to(faint) < @distance_to(entry.beat)
       }
     }
@@ -177,7 +178,7 @@ spec fn Dance.is_at_faint_beat(self, foot: Foot) -> Bool {
 fn Dance.is_tap(self, foot: Foot) -> Bool {
   claim result == (@is_at_faint_beat(foot) or (@run_up_left > 0s and not @is_in_time(foot)))
 
-  to_free = @card.distance_to_open_beat(foot, @lane_time(), @now)
+  to_free = @card.distance_to_open_beat(foot, @lane_time(), @furthest)
   if to_free is none and @is_in_run_up() { return true }
   @faint_beats.any(beat => {
     to_faint = beat.distance_from(@lane_time())
@@ -205,7 +206,7 @@ pub fn Dance.strike(edit self, foot: Foot) {
   claim every entry in (old @card).entries {
     if entry.beat.foot == foot
         and entry.grade is none
-        and @now <= entry.beat.at + 150ms
+        and @furthest <= entry.beat.at + 150ms
         and entry.beat.at - 100ms <= @lane_time() <= entry.beat.at + 100ms
         and not @is_over() {
       @card.timing_score >= old @card.timing_score + 60
@@ -225,8 +226,11 @@ pub fn Dance.strike(edit self, foot: Foot) {
   }
 
   // One strike is one press, with this foot and at this time, so no two beats change.
-  claim @now == old @now and @run_up_left == old @run_up_left
-  claim if is_step { @card == pressed_once(old @card, foot, @lane_time(), @now) }
+  claim @furthest == old @furthest and @run_up_left == old @run_up_left
+  claim if is_step {
+    @card == pressed_once(old @card, foot, @lane_time(), @furthest)
+  }
+
   claim @card.entries.size == old @card.entries.size
   claim every i in 0..@card.entries.size {
     every j in 0..i {
@@ -243,7 +247,7 @@ pub fn Dance.strike(edit self, foot: Foot) {
   claim every entry in (old @card).entries {
     if entry.grade is none
         and entry.beat.foot == foot
-        and @now - 150ms <= entry.beat.at <= @lane_time() + 150ms {
+        and @furthest - 150ms <= entry.beat.at <= @lane_time() + 150ms {
       @card.strays == old @card.strays
     }
   }
@@ -262,14 +266,19 @@ pub fn Dance.strike(edit self, foot: Foot) {
   }
 
   step = Step { foot, plank: @plank }
-  verdict = @card.press(foot, at, @now)
+  verdict = @card.press(foot, at, @furthest)
   @last_strike = Strike { step, at, verdict, mugs_before: @mugs }
   @mugs.jolt(@door, step)
 }
 
 // A claim can't call a method that edits, so this makes one press on a copy.
-fn pressed_once(take card: Scorecard, foot: Foot, now: Duration, furthest: Duration) -> Scorecard {
-  _ = card.press(foot, now, furthest)
+fn pressed_once(
+  take card: Scorecard,
+  foot: Foot,
+  lane_time: Duration,
+  furthest: Duration,
+) -> Scorecard {
+  _ = card.press(foot, lane_time, furthest)
   card
 }
 

@@ -61,15 +61,15 @@ test "a run-up begins two seconds back, or at the start of the tune" {
   expect dance.lane_time() == start and dance.is_in_run_up() == (furthest > 0s)
   dance.advance((furthest - start) / 2)
   dance.start_run_up()
-  expect dance.lane_time() == start and dance.now == furthest
+  expect dance.lane_time() == start and dance.furthest == furthest
 }
 
 test "the tune waits for the lane, and takes the time that's left over" {
   var dance = run_up_from(3s)
   dance.advance(2s - 1us)
-  expect dance.is_in_run_up() and dance.now == 3s
+  expect dance.is_in_run_up() and dance.furthest == 3s
   dance.advance(100ms + 1us)
-  expect not dance.is_in_run_up() and dance.now == 3100ms and dance.lane_time() == 3100ms
+  expect not dance.is_in_run_up() and dance.furthest == 3100ms and dance.lane_time() == 3100ms
 }
 
 test "a tap changes nothing, on a missed beat, on the wrong foot or too soon for a free beat" {

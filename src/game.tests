@@ -14,7 +14,7 @@ type Model {
   selected: Int? = none,
   phase: Phase = :ready,
   // Where the lane is, and the furthest that it has been.
-  now: Duration = 0s,
+  lane_time: Duration = 0s,
   furthest: Duration = 0s,
   plank: Int = 2,
   // How far each mug is from its own end, or none once it has fallen.
@@ -44,13 +44,13 @@ fn Model.level(self) -> Level { Level { number: @door } }
 fn Model.wait(edit self, time: Duration) {
   @deaf_for -= time
   if @phase is not :dancing { return }
-  @now += time
-  @furthest = max(@furthest, @now)
+  @lane_time += time
+  @furthest = max(@furthest, @lane_time)
   for index, beat in @level().tune().beats {
-    if @now > beat.at + 150ms and not @claimed.has(index) { @missed.add(index) }
+    if @lane_time > beat.at + 150ms and not @claimed.has(index) { @missed.add(index) }
   }
 
-  if @now > @level().tune().length + 150ms {
+  if @lane_time > @level().tune().length + 150ms {
     @phase = :finished
     @results.push((@door, @timing * @mugs()))
   }
@@ -87,7 +87,7 @@ fn Model.press(edit self, key: Char) {
     (:dancing, 'f') => @step(:toe, 4)
     (:ready, ' ') => @phase = :dancing
     (:paused, ' ') => {
-      (@phase, @now) = (:dancing, max(@furthest - 2s, 0s))
+      (@phase, @lane_time) = (:dancing, max(@furthest - 2s, 0s))
       @faint = @claimed.union(@missed)
     }
     (:dancing, ' ') => @phase = :paused
@@ -100,17 +100,18 @@ fn Model.press(edit self, key: Char) {
 fn Model.step(edit self, foot: Foot, force: Int) {
   var nearest: Int? = none, least_gap = 151
   for index, beat in @level().tune().beats {
-    gap = (beat.at - @now).ms().abs()
+    gap = (beat.at - @lane_time).ms().abs()
     is_free = not (@claimed.has(index) or @missed.has(index))
     if beat.foot == foot and is_free and gap < least_gap { (nearest, least_gap) = (index, gap) }
   }
 
   is_for_faint_beat = @faint.any(index => {
     beat = @level().tune().beats[index]
-    beat.foot == foot and (beat.at - @now).ms().abs() < least_gap
+    beat.foot == foot and (beat.at - @lane_time).ms().abs() < least_gap
   })
 
-  if is_for_faint_beat or (nearest is none and @now < @furthest) { return }  // It's only a tap.
+  // It's only a tap.
+  if is_for_faint_beat or (nearest is none and @lane_time < @furthest) { return }
   hop = force * (@door + 3)
   @walk(@plank, hop)
   for brace in @level().door().braces {
@@ -152,8 +153,8 @@ fn expect_agreement(edit game: Game, model: Model) {
   dance = game.app.dance
   insets =
     dance.mugs.by_plank.map(mug => if mug is :standing(inset) { some(Int(inset)) } else { none })
-  expect (game.app.phase, dance.now, dance.plank) == (model.phase, model.furthest, model.plank)
-  expect dance.lane_time() == model.now
+  expect (game.app.phase, dance.furthest, dance.plank) == (model.phase, model.furthest, model.plank)
+  expect dance.lane_time() == model.lane_time
   expect insets == model.insets
   book = game.app.book
   for number in 1..=book.bests.size + 2 {
@@ -179,7 +180,8 @@ fn expect_screen_of(model: Model, screen: Str) {
   header = screen.lines()[0].trim()
   expect header.starts_with("Door {model.door}: ") and header.ends_with(tally)
   expect screen.count("███⊃") == mugs and screen.count("≈≈") == 6 - mugs
-  expect screen.contains("Get ready") == (model.phase is :dancing and model.now < model.furthest)
+  expect screen.contains("Get ready")
+    == (model.phase is :dancing and model.lane_time < model.furthest)
   match model.phase {
     :ready => {
       expect screen.contains(model.level().tune().title)
@@ -243,7 +245,7 @@ test "Space carries on after a Ctrl-Z that was typed during a stop" {
   stop_both(edit game, edit model, 1m, "\x1a")
   play_both(edit game, edit model, "", 1s)
   play_both(edit game, edit model, " ", 2100ms)
-  expect game.app.phase is :dancing and game.app.dance.now == 3s
+  expect game.app.phase is :dancing and game.app.dance.furthest == 3s
 }
 
 // Presses are this far apart, so that they crowd round the end of a run-up.

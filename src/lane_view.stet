@@ -49,8 +49,8 @@ pub fn draw(edit frame: Frame, dance: Dance) {
 }
 
 // Where something that's due at `at` is now, or none if that's outside the lane.
-fn column_for(at: Duration, now: Duration) -> Int? {
-  column = mark_column + ((at - now).ms() + ms_per_column / 2).floor_div(ms_per_column)
+fn column_for(at: Duration, lane_time: Duration) -> Int? {
+  column = mark_column + ((at - lane_time).ms() + ms_per_column / 2).floor_div(ms_per_column)
   if first_column < column < end_column - 1 { column } else { none }
 }
 
@@ -84,7 +84,7 @@ fn draw_beat(edit frame: Frame, entry: Entry, dance: Dance) {
       color: color_for(foot),
       dim: true,
     })
-  } else if entry.is_missed(dance.now) {
+  } else if entry.is_missed(dance.furthest) {
     frame.put(column, row_for(foot), "x", Style { color: :red })
   } else if entry.grade is none {
     style = Style { color: :numbered(16), background: color_for(foot), bold: true }
@@ -96,9 +96,9 @@ fn draw_beat(edit frame: Frame, entry: Entry, dance: Dance) {
 // missed before a pause isn't news.
 fn comment(dance: Dance) -> (Text, Color)? {
   missed = dance.card.entries.last_where(entry => {
-    entry.is_missed(dance.now)
+    entry.is_missed(dance.furthest)
       and not dance.faint_beats.has(entry.beat)
-      and dance.now - entry.beat.at < comment_time
+      and dance.furthest - entry.beat.at < comment_time
   })
 
   strike = dance.strike_within(comment_time)

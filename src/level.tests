@@ -27,7 +27,7 @@ fn best_outlook(door: Door, mugs: Mugs, plank: Plank, beats: [Beat]) -> Int {
 }
 
 fn hit(edit dance: Dance, beat: Beat) {
-  dance.advance(beat.at - dance.now)
+  dance.advance(beat.at - dance.furthest)
   dance.strike(beat.foot)
 }
 

@@ -1,4 +1,7 @@
 // Judges the dancer's timing: which beat a key press claims, and what that earns.
+//
+// `lane_time` is the point in the tune that's at the mark, and `furthest` is as far as the tune has
+// ever got. They differ only in a run-up.
 import ./door { Foot }
 import ./tune { Beat }
 
@@ -20,20 +23,23 @@ fn grade_for(error: Duration) -> Grade {
 // A beat, and the grade that it got if it has been claimed.
 pub data Entry { beat: Beat, grade: Grade? = none }
 
-// `furthest` is as far as the tune has ever got, which is later than `now` in a run-up.
-fn Entry.is_open_to(self, foot: Foot, now: Duration, furthest: Duration) -> Bool {
+fn Entry.is_open_to(self, foot: Foot, lane_time: Duration, furthest: Duration) -> Bool {
   claim result
     == (@grade is none
       and @beat.foot == foot
-      and @beat.at - 150ms <= now <= @beat.at + 150ms
+      and @beat.at - 150ms <= lane_time <= @beat.at + 150ms
       and furthest <= @beat.at + 150ms)
 
-  @is_free(furthest) and @beat.foot == foot and @beat.distance_from(now) <= window
+  @is_free(furthest) and @beat.foot == foot and @beat.distance_from(lane_time) <= window
 }
 
-pub fn Entry.is_free(self, now: Duration) -> Bool { @grade is none and not @is_missed(now) }
+pub fn Entry.is_free(self, furthest: Duration) -> Bool {
+  @grade is none and not @is_missed(furthest)
+}
 
-pub fn Entry.is_missed(self, now: Duration) -> Bool { @grade is none and now > @beat.at + window }
+pub fn Entry.is_missed(self, furthest: Duration) -> Bool {
+  @grade is none and furthest > @beat.at + window
+}
 
 // What a press came to. A stray is one that claimed no beat.
 pub type Verdict = claimed(index: Size, grade: Grade) | stray
@@ -66,7 +72,7 @@ pub fn Scorecard.new(beats: [Beat]) -> Scorecard {
 
 // Claims the nearest free beat for this foot, if one is within the window. A beat isn't free if it
 // had been missed by `furthest`.
-pub fn Scorecard.press(edit self, foot: Foot, now: Duration, furthest: Duration) -> Verdict {
+pub fn Scorecard.press(edit self, foot: Foot, lane_time: Duration, furthest: Duration) -> Verdict {
   // **One beat for each press.** The beat that the verdict names is the only one that changes.
   claim @entries.size == old @entries.size
   claim every i in 0..@entries.size {
@@ -90,15 +96,16 @@ pub fn Scorecard.press(edit self, foot: Foot, now: Duration, furthest: Duration)
   // A press claims a beat exactly when one is open to it.
   claim match result {
     :claimed(index, _) =>
-      index < @entries.size and (old @entries)[index].is_open_to(foot, now, furthest)
-    :stray => every entry in old @entries { not entry.is_open_to(foot, now, furthest) }
+      index < @entries.size and (old @entries)[index].is_open_to(foot, lane_time, furthest)
+    :stray => every entry in old @entries { not entry.is_open_to(foot, lane_time, furthest) }
   }
 
   // It's the nearest of those, and the first on the card if two are equally near.
   claim if result is :claimed(index, _) {
     every i, rival in old @entries {
-      if i != index and rival.is_open_to(foot, now, furthest) {
-        (@entries[index].beat.distance_from(now), index) < (rival.beat.distance_from(now), i)
+      if i != index and rival.is_open_to(foot, lane_time, furthest) {
+        (@entries[index].beat.distance_from(lane_time), index)
+          < (rival.beat.distance_from(lane_time), i)
       }
     }
   }
@@ -106,20 +113,20 @@ pub fn Scorecard.press(edit self, foot: Foot, now: Duration, furthest: Duration)
   // The grade and its points follow from how near the press was.
   claim if result is :claimed(index, grade) {
     (grade, @timing_score - old @timing_score)
-      == reward_for(@entries[index].beat.distance_from(now))
+      == reward_for(@entries[index].beat.distance_from(lane_time))
   }
 
   // A stray costs 20, and leaves no debt.
   claim if result is :stray { @timing_score == max(old @timing_score - 20, 0) }
   claim @strays == old @strays + if result is :stray { 1 } else { 0 }
 
-  index = @nearest_open_beat(foot, now, furthest) else {
+  index = @nearest_open_beat(foot, lane_time, furthest) else {
     @strays += 1
     @timing_score = max(@timing_score - stray_cost, 0)
     return :stray
   }
 
-  grade = grade_for(@entries[index].beat.distance_from(now))
+  grade = grade_for(@entries[index].beat.distance_from(lane_time))
   @entries[index].grade = grade
   @timing_score += grade.points
   :claimed(index, grade)
@@ -129,18 +136,18 @@ pub fn Scorecard.press(edit self, foot: Foot, now: Duration, furthest: Duration)
 pub fn Scorecard.distance_to_open_beat(
   self,
   foot: Foot,
-  now: Duration,
+  lane_time: Duration,
   furthest: Duration,
 ) -> Duration? {
-  index = try @nearest_open_beat(foot, now, furthest)
-  @entries[index].beat.distance_from(now)
+  index = try @nearest_open_beat(foot, lane_time, furthest)
+  @entries[index].beat.distance_from(lane_time)
 }
 
 // Of two beats that are equally near, this picks the first, whose window closes sooner.
-fn Scorecard.nearest_open_beat(self, foot: Foot, now: Duration, furthest: Duration) -> Size? {
+fn Scorecard.nearest_open_beat(self, foot: Foot, lane_time: Duration, furthest: Duration) -> Size? {
   index = try @entries.find_min_by(entry => {
-    (not entry.is_open_to(foot, now, furthest), entry.beat.distance_from(now))
+    (not entry.is_open_to(foot, lane_time, furthest), entry.beat.distance_from(lane_time))
   })
 
-  if @entries[index].is_open_to(foot, now, furthest) { index } else { none }
+  if @entries[index].is_open_to(foot, lane_time, furthest) { index } else { none }
 }

@@ -3,7 +3,7 @@ fn card_of(beats: [(Duration, Foot)]) -> Scorecard {
 }
 
 // A press outside a run-up.
-fn Scorecard.press_at(edit self, foot: Foot, now: Duration) -> Verdict { @press(foot, now, now) }
+fn Scorecard.press_at(edit self, foot: Foot, at: Duration) -> Verdict { @press(foot, at, at) }
 
 // The score for one press that's this many milliseconds late for a lone beat.
 fn score_when_late_by(ms: Int) -> Int {
@@ -77,15 +77,15 @@ test "presses agree with a plain model" (
 ) {
   var card = card_of(beats.map(((time, foot)) => (10ms * time, foot)))
   var claimed = Set<Int>(), score = 0
-  for (now, foot) in presses {
+  for (at, foot) in presses {
     var best: (Int, Int)? = none
     for index, (time, wanted) in beats {
-      gap = (time - now).abs()
+      gap = (time - at).abs()
       if wanted != foot or claimed.has(index) or gap > 15 { continue }
       if gap < (best?.0 else 99) { best = (gap, index) }
     }
 
-    _ = card.press_at(foot, 10ms * now)
+    _ = card.press_at(foot, 10ms * at)
     if best is some((gap, index)) {
       claimed.add(index)
       score += if gap <= 5 { 100 } else if gap <= 10 { 60 } else { 30 }

@@ -4,10 +4,10 @@ import ./door { Foot }
 // `at` is the time since the dance began.
 pub data Beat { at: Duration, foot: Foot }
 
-pub fn Beat.distance_from(self, now: Duration) -> Duration {
-  claim result == if now < @at { @at - now } else { now - @at }
+pub fn Beat.distance_from(self, lane_time: Duration) -> Duration {
+  claim result == if lane_time < @at { @at - lane_time } else { lane_time - @at }
 
-  max(now - @at, @at - now)
+  max(lane_time - @at, @at - lane_time)
 }
 
 // Beats are at least 200 ms apart, so a tap that's less than 100 ms from a faint beat is never as

@@ -142,7 +142,7 @@ fn draw_barn(edit frame: Frame, app: App) {
   // The flags lose their color from left to right as the tune goes by.
   draw_bunting(
     edit frame,
-    faded: app.dance.now.micros() * flag_count / app.dance.tune.length.micros(),
+    faded: app.dance.furthest.micros() * flag_count / app.dance.tune.length.micros(),
   )
   match app.phase {
     :ready => notice_view.draw_welcome(edit frame, app)

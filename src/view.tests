@@ -224,14 +224,14 @@ test "a window that's too small pauses the dance, and says so" {
   game.play("", 1m)
   expect game.screen().contains("needs 80 columns")
   game.resize((80, 24))
-  expect game.screen().contains("Paused") and game.app.dance.now == 1020ms
+  expect game.screen().contains("Paused") and game.app.dance.furthest == 1020ms
 }
 
 test "Space can't start a dance in a window that's too small" {
   var game = Game((79, 24))
   game.play(" ", 20ms)
   game.play("", 1m)
-  expect game.app.phase is :ready and game.app.dance.now == 0s
+  expect game.app.phase is :ready and game.app.dance.furthest == 0s
 }
 
 test "a step between the window's shrinking and the next frame doesn't count" {
@@ -249,7 +249,7 @@ test "holding Space in a window that's too small doesn't play the tune" {
   game.play(" ")
   game.resize((79, 24))
   for _ in 0..100 { game.play(" ", 30ms) }
-  expect game.app.dance.now == 1s
+  expect game.app.dance.furthest == 1s
 }
 
 test "Ctrl-Z in a dance is a hold-up, even if the window has just become too small" {

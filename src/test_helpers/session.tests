@@ -85,7 +85,7 @@ pub fn danced(perfect: Int, good: Int, shifts: Str) -> Game {
   game.play(" ")
   for index, beat in copy game.app.dance.tune.beats {
     late_by = if index < perfect { 0ms } else if index < perfect + good { 80ms } else { 120ms }
-    game.play("", beat.at + late_by - game.app.dance.now)
+    game.play("", beat.at + late_by - game.app.dance.furthest)
     game.play("{if beat.foot is :heel { "d" } else { "f" }}{Char(shifts[index % shifts.size])}")
   }
 
