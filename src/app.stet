@@ -15,7 +15,7 @@ pub type Phase = ready | dancing | paused | finished
 
 pub type Command =
   | shift(Direction)  // moves the dancer, or the selection if the book is open
-  | strike(Foot)
+  | press(Foot)
   | start_or_pause
   | retry
   | bring_door  // brings out the next door, or the selected one if the book is open
@@ -127,13 +127,13 @@ spec fn App.has_book_at(self, clock: Duration, later: App) -> Bool {
     and is_recorded(later.book, @book, @level.number, @dance.card.timing_score * standing)
 }
 
-// The dance after one command, in this phase. Only a shift, a strike or carrying on from a pause
+// The dance after one command, in this phase. Only a shift, a press or carrying on from a pause
 // does anything to it.
 spec fn dance_after(dance: Dance, command: Command, phase: Phase) -> Dance {
   if command is :start_or_pause and phase is :paused { return with_run_up(dance) }
-  if command is :strike(foot) and phase is :dancing { return struck_once(dance, foot) }
+  if command is :press(foot) and phase is :dancing { return pressed(dance, foot) }
   if command is :shift(direction) and phase is :ready | :dancing {
-    return shifted_once(dance, direction)
+    return shifted(dance, direction)
   }
 
   dance
@@ -284,7 +284,7 @@ pub fn App.apply(edit self, command: Command, clock: Duration) {
   if @phase is :paused and @back_at is some(back) and clock - back < deaf_time { return }
   match (command, @phase) {
     (:shift(direction), :ready | :dancing) => @dance.shift(direction)
-    (:strike(foot), :dancing) => @dance.strike(foot)
+    (:press(foot), :dancing) => @dance.press(foot)
     (:start_or_pause, :ready) => @phase = :dancing
     (:start_or_pause, :paused) => {
       @dance.start_run_up()
@@ -306,7 +306,7 @@ fn App.apply_in_book(edit self, command: Command, selected: Level) {
     :shift(:down) => if selected != @book.furthest_open() { @selection = selected.next() }
     :bring_door => @bring_out(selected)
     :open_or_close_book => @selection = none
-    :strike(_) | :start_or_pause | :retry => {}
+    :press(_) | :start_or_pause | :retry => {}
   }
 }
 
@@ -321,12 +321,12 @@ fn with_run_up(take dance: Dance) -> Dance {
   dance
 }
 
-fn shifted_once(take dance: Dance, direction: Direction) -> Dance {
+fn shifted(take dance: Dance, direction: Direction) -> Dance {
   dance.shift(direction)
   dance
 }
 
-fn struck_once(take dance: Dance, foot: Foot) -> Dance {
-  dance.strike(foot)
+fn pressed(take dance: Dance, foot: Foot) -> Dance {
+  dance.press(foot)
   dance
 }

@@ -20,7 +20,7 @@ fn App.is_afresh_on(self, door: Int) -> Bool {
 fn finished_app() -> App {
   var app = App.new()
   app.apply(:start_or_pause, 10s)
-  app.run_and_apply(:strike(:heel), 13s)
+  app.run_and_apply(:press(:heel), 13s)
   app.run_until(1m)
   app
 }
@@ -28,7 +28,7 @@ fn finished_app() -> App {
 test "before the start, the dancer can walk about, but the tune and the mugs wait" {
   var app = App.new()
   app.apply(:shift(:down), 1s)
-  app.apply(:strike(:heel), 3s)
+  app.apply(:press(:heel), 3s)
   expect app.dance.plank == 3 and app.dance.furthest == 0s and app.dance.mugs == Mugs.new()
 }
 
@@ -48,7 +48,7 @@ test "the same door can be tried again" {
   var app = finished_app()
   app.apply(:retry, 2m)
   app.apply(:start_or_pause, 3m)
-  app.run_and_apply(:strike(:heel), 3m + 3s)
+  app.run_and_apply(:press(:heel), 3m + 3s)
   expect app.level.number == 1 and app.dance.score() == 600
 }
 
@@ -64,7 +64,7 @@ test "a key that comes after the end, but before the next frame, does nothing" {
   var app = App.new()
   app.apply(:start_or_pause, 0s)
   app.run_until(app.dance.tune.length + 150ms)
-  app.apply(:strike(:heel), app.dance.tune.length + 151ms)
+  app.apply(:press(:heel), app.dance.tune.length + 151ms)
   expect app.phase is :finished and app.dance.mugs == Mugs.new()
 }
 
@@ -73,7 +73,7 @@ test "a pause stops the tune, the dancer and the mugs" {
   app.apply(:start_or_pause, 0s)
   app.run_and_apply(:start_or_pause, 2s)
   before = app.dance
-  app.apply(:strike(:heel), 3s)
+  app.apply(:press(:heel), 3s)
   app.apply(:shift(:up), 4s)
   app.tick(1h)
   expect app.dance == before
@@ -81,13 +81,13 @@ test "a pause stops the tune, the dancer and the mugs" {
   app.run_until(1h + 2s)
   expect app.dance.lane_time() == 2s and app.dance.plank == before.plank
   expect app.dance.card == before.card and app.dance.mugs == before.mugs
-  app.run_and_apply(:strike(:heel), 1h + 3s)
+  app.run_and_apply(:press(:heel), 1h + 3s)
   expect app.dance.score() == 600
 }
 
 test "a paused dance can be started again" {
   var app = App.new()
-  for command in [Command.start_or_pause, :strike(:heel), :start_or_pause, :retry] {
+  for command in [Command.start_or_pause, :press(:heel), :start_or_pause, :retry] {
     app.apply(command, 1s)
   }
 
@@ -100,7 +100,7 @@ fn app_with_no_mugs(number: Int) -> App {
   app.apply(:start_or_pause, 0s)
   for _ in 0..2 { app.apply(:shift(:up), 0s) }
   while app.dance.mugs.standing_count() > 0 {
-    for _ in 0..60 { app.apply(:strike(:heel), 0s) }
+    for _ in 0..60 { app.apply(:press(:heel), 0s) }
     app.apply(:shift(:down), 0s)
   }
 
@@ -121,7 +121,7 @@ test "with every mug down, the tune plays to its end, and then there's a looser 
   number = each(1, 2, 6, 7)
   var app = app_with_no_mugs(number)
   first = app.dance.tune.beats[0]
-  app.run_and_apply(:strike(first.foot), first.at)
+  app.run_and_apply(:press(first.foot), first.at)
   expect app.dance.card.timing_score == 100 and app.dance.score() == 0
 
   app.run_until(app.dance.tune.length + 150ms)
@@ -153,18 +153,18 @@ test "a dance that's under way can't be started again, or left for the next door
 test "a dance counts when its tune ends, even if a command comes before the next frame" {
   var app = App.new()
   app.apply(:start_or_pause, 0s)
-  app.run_and_apply(:strike(:heel), 3s)
+  app.run_and_apply(:press(:heel), 3s)
   end = app.dance.tune.length + 150ms
   app.run_until(end)
   expect app.book == Book {}
-  app.apply(each(Command.bring_door, :retry, :start_or_pause, :strike(:toe)), end + 1us)
+  app.apply(each(Command.bring_door, :retry, :start_or_pause, :press(:toe)), end + 1us)
   expect app.book.bests == [600]
 }
 
 test "a dance that's started again leaves no trace" {
   var app = App.new()
   app.apply(:start_or_pause, 0s)
-  app.run_and_apply(:strike(:heel), 3s)
+  app.run_and_apply(:press(:heel), 3s)
   app.run_and_apply(:start_or_pause, app.dance.tune.length + 150ms)
   app.apply(:retry, 1m)
   expect app == App.new()

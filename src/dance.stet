@@ -1,4 +1,7 @@
 // One tune, danced on one door. There are no ports here, so the caller says how much time passes.
+//
+// A press of the heel's or the toe's key is either a step, which is judged and jolts the door, or a
+// tap, which only helps the player to find the pace after a pause.
 import ./door { Door, Foot, Plank, Step, plank_count }
 import ./mugs { Mugs }
 import ./scorecard { Scorecard, Verdict, window }
@@ -10,9 +13,9 @@ const run_up_length = 2s
 pub type Direction = up | down
 
 // A step that has been taken, kept so that the screen can show it for a moment.
-pub data Strike { step: Step, at: Duration, verdict: Verdict, mugs_before: Mugs }
+pub data JudgedStep { step: Step, at: Duration, verdict: Verdict, mugs_before: Mugs }
 
-// A press after a pause that was only to find the pace, kept for the same reason.
+// A tap, kept for the same reason.
 data Tap { foot: Foot, at: Duration }
 
 pub type Dance {
@@ -28,7 +31,7 @@ pub type Dance {
   // The beats that had been claimed or missed when the latest run-up began.
   pub readonly faint_beats: List<Beat> = [],
   // These two are timed by the lane.
-  pub readonly last_strike: Strike? = none,
+  pub readonly last_step: JudgedStep? = none,
   last_tap: Tap? = none,
 }
   // **The lane is never more than two seconds back,** however many run-ups there have been.
@@ -79,7 +82,7 @@ pub fn Dance.new(door: Door, tune: Tune) -> Dance {
   Dance { door, tune, card: Scorecard.new(tune.beats), mugs: Mugs.new() }
 }
 
-// The last beat's window stays open to its end, even if the tune stops sooner.
+// The last beat stays claimable for its whole window, even if the tune stops sooner.
 pub fn Dance.is_over(self) -> Bool { @furthest > @tune.length + window }
 
 pub fn Dance.is_in_run_up(self) -> Bool { @run_up_left > 0s }
@@ -98,7 +101,7 @@ pub fn Dance.start_run_up(edit self) {
     ..old self,
     run_up_left: @run_up_left,
     faint_beats: @faint_beats,
-    last_strike: none,
+    last_step: none,
     last_tap: none,
   })
 
@@ -114,7 +117,7 @@ pub fn Dance.start_run_up(edit self) {
     @card.entries.filter(entry => not entry.is_free(@furthest)).map(entry => entry.beat)
 
   // The lane is going back to before these, so they would show for the whole run-up.
-  (@last_strike, @last_tap) = (none, none)
+  (@last_step, @last_tap) = (none, none)
 }
 
 // The time goes to any run-up first, and the rest to the tune.
@@ -149,7 +152,7 @@ pub fn Dance.shift(edit self, direction: Direction) {
 }
 
 // Whether the lane is within 150 ms of a beat for this foot that's neither claimed nor missed.
-spec fn Dance.is_in_time(self, foot: Foot) -> Bool {
+spec fn Dance.has_claimable_beat(self, foot: Foot) -> Bool {
   any entry in @card.entries {
     entry.grade is none
       and entry.beat.foot == foot
@@ -176,9 +179,9 @@ spec fn Dance.is_at_faint_beat(self, foot: Foot) -> Bool {
 // A press is meant for the nearest beat of its foot that's in reach, or for the free one on a tie.
 // It's a tap if that beat is faint, or if there's none and a run-up is playing.
 fn Dance.is_tap(self, foot: Foot) -> Bool {
-  claim result == (@is_at_faint_beat(foot) or (@run_up_left > 0s and not @is_in_time(foot)))
+  claim result == (@is_at_faint_beat(foot) or (@run_up_left > 0s and not @has_claimable_beat(foot)))
 
-  to_free = @card.distance_to_open_beat(foot, @lane_time(), @furthest)
+  to_free = @card.distance_to_claimable(foot, @lane_time(), @furthest)
   if to_free is none and @is_in_run_up() { return true }
   @faint_beats.any(beat => {
     to_faint = beat.distance_from(@lane_time())
@@ -187,9 +190,9 @@ fn Dance.is_tap(self, foot: Foot) -> Bool {
 }
 
 // Brings a foot down on the plank that the dancer is on, unless the press is only a tap.
-pub fn Dance.strike(edit self, foot: Foot) {
-  spec is_tap =
-    (old self).is_at_faint_beat(foot) or (old @run_up_left > 0s and not (old self).is_in_time(foot))
+pub fn Dance.press(edit self, foot: Foot) {
+  spec is_tap = (old self).is_at_faint_beat(foot)
+    or (old @run_up_left > 0s and not (old self).has_claimable_beat(foot))
   spec is_step = not (is_tap or (old self).is_over())
 
   // **A tap is free.** It earns nothing, costs nothing, isn't a stray and jolts no mug.
@@ -225,12 +228,9 @@ pub fn Dance.strike(edit self, foot: Foot) {
     }
   }
 
-  // One strike is one press, with this foot and at this time, so no two beats change.
+  // One press is one step, with this foot and at this time, so no two beats change.
   claim @furthest == old @furthest and @run_up_left == old @run_up_left
-  claim if is_step {
-    @card == pressed_once(old @card, foot, @lane_time(), @furthest)
-  }
-
+  claim if is_step { @card == judged(old @card, foot, @lane_time(), @furthest) }
   claim @card.entries.size == old @card.entries.size
   claim every i in 0..@card.entries.size {
     every j in 0..i {
@@ -243,7 +243,7 @@ pub fn Dance.strike(edit self, foot: Foot) {
     if entry.grade is not none { @card.entries[i] == entry }
   }
 
-  // A strike that's in time for a free beat of its foot is never a stray.
+  // A press that has a claimable beat is never a stray.
   claim every entry in (old @card).entries {
     if entry.grade is none
         and entry.beat.foot == foot
@@ -252,8 +252,9 @@ pub fn Dance.strike(edit self, foot: Foot) {
     }
   }
 
-  // Unless it's a tap, such a strike always adds to the score, and no other strike does.
-  claim (@card.timing_score > old @card.timing_score) == (is_step and (old self).is_in_time(foot))
+  // Unless it's a tap, such a press always adds to the score, and no other press does.
+  claim (@card.timing_score > old @card.timing_score)
+    == (is_step and (old self).has_claimable_beat(foot))
 
   // The result is final once the tune has ended.
   claim if (old self).is_over() { identical(self, old self) }
@@ -266,27 +267,22 @@ pub fn Dance.strike(edit self, foot: Foot) {
   }
 
   step = Step { foot, plank: @plank }
-  verdict = @card.press(foot, at, @furthest)
-  @last_strike = Strike { step, at, verdict, mugs_before: @mugs }
+  verdict = @card.judge(foot, at, @furthest)
+  @last_step = JudgedStep { step, at, verdict, mugs_before: @mugs }
   @mugs.jolt(@door, step)
 }
 
-// A claim can't call a method that edits, so this makes one press on a copy.
-fn pressed_once(
-  take card: Scorecard,
-  foot: Foot,
-  lane_time: Duration,
-  furthest: Duration,
-) -> Scorecard {
-  _ = card.press(foot, lane_time, furthest)
+// A claim can't call a method that edits, so this judges one step on a copy.
+fn judged(take card: Scorecard, foot: Foot, lane_time: Duration, furthest: Duration) -> Scorecard {
+  _ = card.judge(foot, lane_time, furthest)
   card
 }
 
-// The latest strike, if it was less than `time` ago. Time stops at the end of the tune, so there's
+// The latest step, if it was less than `time` ago. Time stops at the end of the tune, so there's
 // none after that, or its splash would hang in the air.
-pub fn Dance.strike_within(self, time: Duration) -> Strike? {
-  strike = try @last_strike
-  if @lane_time() - strike.at < time and not @is_over() { strike } else { none }
+pub fn Dance.step_within(self, time: Duration) -> JudgedStep? {
+  latest = try @last_step
+  if @lane_time() - latest.at < time and not @is_over() { latest } else { none }
 }
 
 // The foot of the latest tap, if that was less than `time` ago.

@@ -18,28 +18,28 @@ test "the dancer stays on the door" {
 test "a step moves the mugs alike whether it's perfect, ragged or stray" {
   var dance = short_dance()
   dance.advance(lead_in + each(0s, 140ms, -2s))
-  dance.strike(:heel)
+  dance.press(:heel)
   expect dance.mugs.by_plank[1..4] == [:standing(192), :standing(160), :standing(208)]
 }
 
 test "the score is the timing score times the mugs still standing" {
   var dance = short_dance()
-  for _ in 0..7 { dance.strike(:heel) }
+  for _ in 0..7 { dance.press(:heel) }
   dance.advance(lead_in)
-  dance.strike(:heel)
+  dance.press(:heel)
   dance.advance(570ms)
-  dance.strike(:toe)
+  dance.press(:toe)
   expect dance.card.timing_score == 160 and dance.mugs.standing_count() == 5
   expect dance.score() == 800
 }
 
-test "the dance ends with the tune, and a strike after that does nothing" {
+test "the dance ends with the tune, and a press after that does nothing" {
   var dance = short_dance()
   dance.advance(4150ms)
   expect not dance.is_over()
   dance.advance(1ms)
-  dance.strike(:heel)
-  expect dance.is_over() and dance.last_strike is none
+  dance.press(:heel)
+  expect dance.is_over() and dance.last_step is none
 }
 
 // The tune has got this far with no step, and a run-up has just begun.
@@ -50,9 +50,9 @@ fn run_up_from(furthest: Duration) -> Dance {
   dance
 }
 
-fn Dance.strike_at(edit self, foot: Foot, time: Duration) {
+fn Dance.press_at(edit self, foot: Foot, time: Duration) {
   @advance(time - @lane_time())
-  @strike(foot)
+  @press(foot)
 }
 
 test "a run-up begins two seconds back, or at the start of the tune" {
@@ -76,25 +76,25 @@ test "a tap changes nothing, on a missed beat, on the wrong foot or too soon for
   var dance = run_up_from(3500ms)
   before = dance
   (foot, time) = each((Foot.heel, 3s), (Foot.heel, 3500ms - 1us), (Foot.toe, 3350ms - 1us))
-  dance.strike_at(foot, time)
-  expect dance.card == before.card and dance.mugs == before.mugs and dance.last_strike is none
+  dance.press_at(foot, time)
+  expect dance.card == before.card and dance.mugs == before.mugs and dance.last_step is none
   expect dance.tap_within(1us) == foot
 }
 
-test "a press in a run-up that's in time for a free beat is a step like any other" {
+test "a press in a run-up that has a claimable beat is a step like any other" {
   (furthest, time) = each((2900ms, 2850ms), (3s, 2990ms), (3150ms, 3s), (3150ms, 3140ms))
   var paused = run_up_from(furthest), unpaused = short_dance()
-  paused.strike_at(:heel, time)
-  unpaused.strike_at(:heel, time)
+  paused.press_at(:heel, time)
+  unpaused.press_at(:heel, time)
   expect paused.card.entries[0].grade is not none
   expect paused.card == unpaused.card and paused.mugs == unpaused.mugs
 }
 
 test "a beat that was claimed in one run-up is only tapped in the next" {
   var dance = run_up_from(3100ms)
-  dance.strike_at(:heel, 2860ms)
+  dance.press_at(:heel, 2860ms)
   before = dance
   dance.start_run_up()
-  dance.strike_at(:heel, 3s)
+  dance.press_at(:heel, 3s)
   expect dance.card == before.card and dance.mugs == before.mugs and dance.card.timing_score == 30
 }

@@ -11,7 +11,7 @@ fn hops(foot: Foot, struck: Plank) -> List<Int> {
   List.filled_by(plank_count, plank => sample.hop(Step { foot, plank: struck }, plank))
 }
 
-test "a strike drives its own mug out, a batten passes that on, and a rocker reverses it" {
+test "a step drives its own mug out, a batten passes that on, and a rocker reverses it" {
   expect hops(:toe, 2) == [0, -10, 20, 0, 0, 10]
 }
 

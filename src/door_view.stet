@@ -59,7 +59,7 @@ fn column_of(plank: Plank, inset: Inset) -> Int {
 }
 
 fn is_rattling(dance: Dance, plank: Plank) -> Bool {
-  dance.strike_within(rattle_time) is some(strike) and dance.door.hop(strike.step, plank) != 0
+  dance.step_within(rattle_time) is some(latest) and dance.door.hop(latest.step, plank) != 0
 }
 
 fn wood_color(dance: Dance, plank: Plank) -> Color {
@@ -134,7 +134,7 @@ fn dancer_column(dance: Dance) -> Int {
 }
 
 fn pose(dance: Dance) -> [Str; 2] {
-  match dance.strike_within(rattle_time)?.step.foot {
+  match dance.step_within(rattle_time)?.step.foot {
     some(:heel) => [` \O/ `, `*▟ ▙*`]
     some(:toe) => [` /O/ `, ` ▟ \.`]
     none => [` <O> `, ` ▟ ▙ `]

@@ -37,7 +37,7 @@ test "each mug's arrow points the way that the next step really sends it" {
   var dance = dance_on(each(1..=6))
   move_to(edit dance, each(0..plank_count))
   before = picture(dance)
-  dance.strike(:heel)
+  dance.press(:heel)
   after = picture(dance)
   for plank in 0..plank_count {
     row = 2 * plank + 1
@@ -51,7 +51,7 @@ test "a mug has a warning exactly when the next heel spills it, and a puddle at 
   move_to(edit dance, each(0..plank_count))
   for _ in 0..60 {
     (mugs, before) = (dance.mugs.by_plank, picture(dance))
-    dance.strike(:heel)
+    dance.press(:heel)
     for plank in 0..plank_count {
       falls = mugs[plank] is :standing(_) and dance.mugs.by_plank[plank] is :spilled(_)
       expect before[2 * plank].contains("!") == falls
@@ -90,7 +90,7 @@ test "wherever a mug has got to, it and the dancer are both in full view" {
   var dance = dance_on(door)
   move_to(edit dance, each(0..plank_count))
   for _ in 0..53 {
-    dance.strike(foot)
+    dance.press(foot)
     for plank in 0..plank_count {
       var shifted = copy dance
       move_to(edit shifted, plank)

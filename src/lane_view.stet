@@ -1,6 +1,6 @@
 // Draws the lane, along which the beats scroll toward the mark.
 import extra/tui { Color, Frame, Style }
-import ./dance { Dance, Strike }
+import ./dance { Dance, JudgedStep }
 import ./door { Foot }
 import ./scorecard { Entry, stray_cost, window }
 
@@ -37,7 +37,7 @@ pub fn draw(edit frame: Frame, dance: Dance) {
   draw_rails(edit frame, dance)
   for foot in Foot.all {
     is_down =
-      dance.strike_within(flash_time)?.step.foot == foot or dance.tap_within(flash_time) == foot
+      dance.step_within(flash_time)?.step.foot == foot or dance.tap_within(flash_time) == foot
     frame.put(2, row_for(foot), foot.name, Style { color: color_for(foot), bold: true })
     frame.put(mark_column - 2, row_for(foot), "┃   ┃", Style { bold: true, reverse: is_down })
   }
@@ -101,14 +101,14 @@ fn comment(dance: Dance) -> (Text, Color)? {
       and dance.furthest - entry.beat.at < comment_time
   })
 
-  strike = dance.strike_within(comment_time)
-  if missed is some(entry) and not entry.is_missed(strike?.at else 0s) { return ("Missed", :red) }
-  describe(dance, try strike)
+  latest = dance.step_within(comment_time)
+  if missed is some(entry) and not entry.is_missed(latest?.at else 0s) { return ("Missed", :red) }
+  describe(dance, try latest)
 }
 
-fn describe(dance: Dance, strike: Strike) -> (Text, Color) {
-  :claimed(index, grade) = strike.verdict else return ("Stray step, -{stray_cost}", :red)
-  side = if strike.at < dance.card.entries[index].beat.at { "early" } else { "late" }
+fn describe(dance: Dance, latest: JudgedStep) -> (Text, Color) {
+  :claimed(index, grade) = latest.verdict else return ("Stray step, -{stray_cost}", :red)
+  side = if latest.at < dance.card.entries[index].beat.at { "early" } else { "late" }
   match grade {
     :perfect => ("Perfect!", :green)
     :good => ("Good, a touch {side}", :cyan)

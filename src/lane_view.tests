@@ -11,7 +11,7 @@ fn picture(dance: Dance) -> Frame {
 fn danced_to(furthest: Duration) -> Dance {
   var dance = dance_on(1)
   dance.advance(3s)
-  dance.strike(:heel)
+  dance.press(:heel)
   dance.advance(furthest - 3s)
   dance
 }
@@ -35,7 +35,7 @@ test "after a run-up, a faint beat is in sight for just as long as it can be tap
   column = column_for(3s, dance.lane_time()) else panic("it's near the mark")
   cell = picture(dance).text().lines()[row_for(:heel)].char_list()[column]
   expect not dance.is_in_run_up() and (cell == 'D') == can_be_tapped
-  dance.strike(:heel)
+  dance.press(:heel)
   expect (dance.card.strays == 0) == can_be_tapped
 }
 
@@ -60,7 +60,7 @@ test "a tap lights its own mark for a moment, and a step from before the run-up 
   var dance = danced_to(3s)
   dance.start_run_up()
   expect not is_mark_lit(picture(dance), :heel) and not picture(dance).text().contains("Perfect")
-  dance.strike(:toe)
+  dance.press(:toe)
   expect is_mark_lit(picture(dance), :toe) and not is_mark_lit(picture(dance), :heel)
   if each(false, true) { dance.start_run_up() } else { dance.advance(flash_time) }
   expect not is_mark_lit(picture(dance), :toe)

@@ -28,7 +28,7 @@ fn best_outlook(door: Door, mugs: Mugs, plank: Plank, beats: [Beat]) -> Int {
 
 fn hit(edit dance: Dance, beat: Beat) {
   dance.advance(beat.at - dance.furthest)
-  dance.strike(beat.foot)
+  dance.press(beat.foot)
 }
 
 test "each named door can be danced cleanly, shifting at most one plank between beats" {
@@ -75,7 +75,7 @@ test "mashing both keys earns less than a tenth of the timing score" {
   var dance = dance_on(each(1..=6))
   period = each(60ms, 130ms)
   while not dance.is_over() {
-    for foot in Foot.all { dance.strike(foot) }
+    for foot in Foot.all { dance.press(foot) }
     dance.advance(period)
   }
 
@@ -99,7 +99,7 @@ fn percent_for(number: Int, plank: Plank, drumming: Drumming, period: Duration) 
   move_to(edit dance, plank)
   dance.advance(dance.tune.beats[0].at)
   while not dance.is_over() {
-    for foot in feet_for(drumming, is_even_turn) { dance.strike(foot) }
+    for foot in feet_for(drumming, is_even_turn) { dance.press(foot) }
     dance.advance(period)
     is_even_turn = not is_even_turn
   }

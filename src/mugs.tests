@@ -15,7 +15,7 @@ test "a mug stands on the very edge, and falls just past it" {
   expect Mug.standing(1020).after_hop(-5) == :spilled(:far_end)
 }
 
-test "a strike walks one mug toward the edge and its rocker's mug away" {
+test "a step walks one mug toward the edge and its rocker's mug away" {
   mugs = after_heels_on_top_plank(1)
   expect mugs.by_plank[..3] == [:standing(160), :standing(208), :standing(192)]
   expect mugs.standing_count() == 6

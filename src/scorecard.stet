@@ -1,11 +1,11 @@
-// Judges the dancer's timing: which beat a key press claims, and what that earns.
+// Judges the dancer's timing: which beat a step claims, and what that earns.
 //
 // `lane_time` is the point in the tune that's at the mark, and `furthest` is as far as the tune has
 // ever got. They differ only in a run-up.
 import ./door { Foot }
 import ./tune { Beat }
 
-// A press can claim a beat that's at most this far away, early or late.
+// A step can claim a beat that's at most this far away, early or late.
 pub const window = 150ms
 
 pub const stray_cost = 20
@@ -23,7 +23,8 @@ fn grade_for(error: Duration) -> Grade {
 // A beat, and the grade that it got if it has been claimed.
 pub data Entry { beat: Beat, grade: Grade? = none }
 
-fn Entry.is_open_to(self, foot: Foot, lane_time: Duration, furthest: Duration) -> Bool {
+// Whether a step with this foot could claim the beat.
+fn Entry.is_claimable(self, foot: Foot, lane_time: Duration, furthest: Duration) -> Bool {
   claim result
     == (@grade is none
       and @beat.foot == foot
@@ -41,7 +42,7 @@ pub fn Entry.is_missed(self, furthest: Duration) -> Bool {
   @grade is none and furthest > @beat.at + window
 }
 
-// What a press came to. A stray is one that claimed no beat.
+// What a step came to. A stray is one that claimed no beat.
 pub type Verdict = claimed(index: Size, grade: Grade) | stray
 
 pub type Scorecard {
@@ -70,10 +71,9 @@ pub fn Scorecard.new(beats: [Beat]) -> Scorecard {
   Scorecard { entries: beats.map(beat => Entry { beat }) }
 }
 
-// Claims the nearest free beat for this foot, if one is within the window. A beat isn't free if it
-// had been missed by `furthest`.
-pub fn Scorecard.press(edit self, foot: Foot, lane_time: Duration, furthest: Duration) -> Verdict {
-  // **One beat for each press.** The beat that the verdict names is the only one that changes.
+// Has a step claim the nearest claimable beat, or counts it as a stray if there's none.
+pub fn Scorecard.judge(edit self, foot: Foot, lane_time: Duration, furthest: Duration) -> Verdict {
+  // **One beat for each step.** The beat that the verdict names is the only one that changes.
   claim @entries.size == old @entries.size
   claim every i in 0..@entries.size {
     if result is :claimed(index, grade) and i == index {
@@ -83,7 +83,7 @@ pub fn Scorecard.press(edit self, foot: Foot, lane_time: Duration, furthest: Dur
     }
   }
 
-  // **One press for each beat.** A beat that has been claimed is never touched again.
+  // **One step for each beat.** A beat that has been claimed is never touched again.
   claim every i in 0..@entries.size {
     if (old @entries)[i].grade is not none { @entries[i] == (old @entries)[i] }
   }
@@ -93,24 +93,24 @@ pub fn Scorecard.press(edit self, foot: Foot, lane_time: Duration, furthest: Dur
     if furthest > entry.beat.at + 150ms { @entries[i] == entry }
   }
 
-  // A press claims a beat exactly when one is open to it.
+  // A step claims a beat exactly when one is claimable.
   claim match result {
     :claimed(index, _) =>
-      index < @entries.size and (old @entries)[index].is_open_to(foot, lane_time, furthest)
-    :stray => every entry in old @entries { not entry.is_open_to(foot, lane_time, furthest) }
+      index < @entries.size and (old @entries)[index].is_claimable(foot, lane_time, furthest)
+    :stray => every entry in old @entries { not entry.is_claimable(foot, lane_time, furthest) }
   }
 
   // It's the nearest of those, and the first on the card if two are equally near.
   claim if result is :claimed(index, _) {
     every i, rival in old @entries {
-      if i != index and rival.is_open_to(foot, lane_time, furthest) {
+      if i != index and rival.is_claimable(foot, lane_time, furthest) {
         (@entries[index].beat.distance_from(lane_time), index)
           < (rival.beat.distance_from(lane_time), i)
       }
     }
   }
 
-  // The grade and its points follow from how near the press was.
+  // The grade and its points follow from how near the step was.
   claim if result is :claimed(index, grade) {
     (grade, @timing_score - old @timing_score)
       == reward_for(@entries[index].beat.distance_from(lane_time))
@@ -120,7 +120,7 @@ pub fn Scorecard.press(edit self, foot: Foot, lane_time: Duration, furthest: Dur
   claim if result is :stray { @timing_score == max(old @timing_score - 20, 0) }
   claim @strays == old @strays + if result is :stray { 1 } else { 0 }
 
-  index = @nearest_open_beat(foot, lane_time, furthest) else {
+  index = @nearest_claimable(foot, lane_time, furthest) else {
     @strays += 1
     @timing_score = max(@timing_score - stray_cost, 0)
     return :stray
@@ -132,22 +132,22 @@ pub fn Scorecard.press(edit self, foot: Foot, lane_time: Duration, furthest: Dur
   :claimed(index, grade)
 }
 
-// How far away the beat is that a press would claim.
-pub fn Scorecard.distance_to_open_beat(
+// How far away the beat is that a step would claim.
+pub fn Scorecard.distance_to_claimable(
   self,
   foot: Foot,
   lane_time: Duration,
   furthest: Duration,
 ) -> Duration? {
-  index = try @nearest_open_beat(foot, lane_time, furthest)
+  index = try @nearest_claimable(foot, lane_time, furthest)
   @entries[index].beat.distance_from(lane_time)
 }
 
 // Of two beats that are equally near, this picks the first, whose window closes sooner.
-fn Scorecard.nearest_open_beat(self, foot: Foot, lane_time: Duration, furthest: Duration) -> Size? {
+fn Scorecard.nearest_claimable(self, foot: Foot, lane_time: Duration, furthest: Duration) -> Size? {
   index = try @entries.find_min_by(entry => {
-    (not entry.is_open_to(foot, lane_time, furthest), entry.beat.distance_from(lane_time))
+    (not entry.is_claimable(foot, lane_time, furthest), entry.beat.distance_from(lane_time))
   })
 
-  if @entries[index].is_open_to(foot, lane_time, furthest) { index } else { none }
+  if @entries[index].is_claimable(foot, lane_time, furthest) { index } else { none }
 }

@@ -2,13 +2,13 @@ fn card_of(beats: [(Duration, Foot)]) -> Scorecard {
   Scorecard.new(beats.map(((at, foot)) => Beat { at, foot }))
 }
 
-// A press outside a run-up.
-fn Scorecard.press_at(edit self, foot: Foot, at: Duration) -> Verdict { @press(foot, at, at) }
+// A step outside a run-up.
+fn Scorecard.step_at(edit self, foot: Foot, at: Duration) -> Verdict { @judge(foot, at, at) }
 
-// The score for one press that's this many milliseconds late for a lone beat.
+// The score for one step that's this many milliseconds late for a lone beat.
 fn score_when_late_by(ms: Int) -> Int {
   var card = card_of([(1s, :heel)])
-  _ = card.press_at(:heel, 1s + Duration.from_ms(ms))
+  _ = card.step_at(:heel, 1s + Duration.from_ms(ms))
   card.timing_score
 }
 
@@ -27,29 +27,29 @@ test score_when_late_by {
   151  => 0
 }
 
-test "a second press can't claim the same beat, or improve its grade" {
+test "a second step can't claim the same beat, or improve its grade" {
   var card = card_of([(1s, :heel)])
-  expect card.press_at(:heel, 880ms) == :claimed(0, :ragged)
-  expect card.press_at(:heel, 1s) == :stray
+  expect card.step_at(:heel, 880ms) == :claimed(0, :ragged)
+  expect card.step_at(:heel, 1s) == :stray
   expect card.entries[0].grade == :ragged and card.timing_score == 10
 }
 
-test "a press between two beats claims only the nearer, or the first if they tie" {
+test "a step between two beats claims only the nearer, or the first if they tie" {
   var card = card_of([(1s, :toe), (1200ms, :toe)]), tied = card_of([(1s, :toe), (1200ms, :toe)])
-  expect card.press_at(:toe, 1101ms) == :claimed(1, :good) and card.entries[0].grade is none
-  expect tied.press_at(:toe, 1100ms) == :claimed(0, :good)
-  expect tied.press_at(:toe, 1100ms) == :claimed(1, :good)
+  expect card.step_at(:toe, 1101ms) == :claimed(1, :good) and card.entries[0].grade is none
+  expect tied.step_at(:toe, 1100ms) == :claimed(0, :good)
+  expect tied.step_at(:toe, 1100ms) == :claimed(1, :good)
 }
 
 test "the wrong foot claims nothing, and leaves the beat free" {
   var card = card_of([(1s, :heel)])
-  expect card.press_at(:toe, 1s) == :stray
-  expect card.press_at(:heel, 1s) == :claimed(0, :perfect)
+  expect card.step_at(:toe, 1s) == :stray
+  expect card.step_at(:heel, 1s) == :claimed(0, :perfect)
 }
 
 test "strays don't take the score below zero, even with no beats" {
   var card = card_of([])
-  expect card.press_at(:toe, 0s) == :stray and card.timing_score == 0
+  expect card.step_at(:toe, 0s) == :stray and card.timing_score == 0
 }
 
 test "a beat is missed once it's too late to claim" {
@@ -60,24 +60,24 @@ test "a beat is missed once it's too late to claim" {
 test "a beat that has been missed can't be claimed by going back to it" {
   (furthest, verdict) = each((1150ms, Verdict.claimed(0, :perfect)), (1150ms + 1us, Verdict.stray))
   var card = card_of([(1s, :heel)])
-  expect card.press(:heel, 1s, furthest) == verdict
+  expect card.judge(:heel, 1s, furthest) == verdict
 }
 
-test "a missed beat doesn't keep a press from a free one that's further away" {
+test "a missed beat doesn't keep a step from a free one that's further away" {
   var card = card_of([(1s, :toe), (1200ms, :toe)])
-  expect card.press(:toe, 1060ms, furthest: 1180ms) == :claimed(1, :ragged)
+  expect card.judge(:toe, 1060ms, furthest: 1180ms) == :claimed(1, :ragged)
 }
 
 // These times are close enough together for windows to overlap, and come in any order.
 type Centiseconds = Int where 0 <= it <= 60
 
-test "presses agree with a plain model" (
+test "steps agree with a plain model" (
   beats: List<(Centiseconds, Foot)>,
-  presses: List<(Centiseconds, Foot)>,
+  steps: List<(Centiseconds, Foot)>,
 ) {
   var card = card_of(beats.map(((time, foot)) => (10ms * time, foot)))
   var claimed = Set<Int>(), score = 0
-  for (at, foot) in presses {
+  for (at, foot) in steps {
     var best: (Int, Int)? = none
     for index, (time, wanted) in beats {
       gap = (time - at).abs()
@@ -85,7 +85,7 @@ test "presses agree with a plain model" (
       if gap < (best?.0 else 99) { best = (gap, index) }
     }
 
-    _ = card.press_at(foot, 10ms * at)
+    _ = card.step_at(foot, 10ms * at)
     if best is some((gap, index)) {
       claimed.add(index)
       score += if gap <= 5 { 100 } else if gap <= 10 { 60 } else { 30 }

@@ -90,8 +90,8 @@ fn handle_frames(edit app: App, has_room: Bool) {
 
 // Capitals count too, so that Caps Lock doesn't spoil a dance.
 table command_for(key: Key) -> Command? {
-  :char('d' | 'D')          => :strike(:heel)
-  :char('f' | 'F')          => :strike(:toe)
+  :char('d' | 'D')          => :press(:heel)
+  :char('f' | 'F')          => :press(:toe)
   :up or :char('k' | 'K')   => :shift(:up)
   :down or :char('j' | 'J') => :shift(:down)
   :char(' ')                => :start_or_pause
