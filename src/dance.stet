@@ -4,7 +4,7 @@
 // tap, which only helps the player to find the pace after a pause.
 import ./door { Door, Foot, Plank, Step, plank_count }
 import ./mugs { Mugs }
-import ./scorecard { Scorecard, Verdict, window }
+import ./scorecard { Entry, Scorecard, Verdict, window }
 import ./tune { Beat, Tune }
 
 const starting_plank = 2
@@ -13,7 +13,7 @@ const run_up_length = 2s
 pub type Direction = up | down
 
 // A step that has been taken, kept so that the screen can show it for a moment.
-pub data JudgedStep { step: Step, at: Duration, verdict: Verdict, mugs_before: Mugs }
+pub data JudgedStep { step: Step, at: Duration, verdict: Verdict }
 
 // A tap, kept for the same reason.
 data Tap { foot: Foot, at: Duration }
@@ -37,20 +37,25 @@ pub type Dance {
   // **The lane is never more than two seconds back,** however many run-ups there have been.
   claim @furthest - 2s <= @lane_time() <= @furthest and 0s <= @run_up_left <= 2s
 
+  // Nor is it ever before the start of the tune.
+  claim @run_up_left <= @furthest
+
   // The beats on the card are the tune's own.
   claim @card.entries.size == @tune.beats.size
     and every i, beat in @tune.beats { @card.entries[i].beat == beat }
 
   // A faint beat is never free.
-  claim every beat in @faint_beats { @is_claimed_or_missed(beat) }
+  claim every beat in @faint_beats {
+    any entry in @card.entries { entry.beat == beat and not @has_free(entry) }
+  }
 
   // **Nothing is undone,** by these methods or by any that's added later.
   claim every method { undoes_nothing(old self, self) }
 
-spec fn Dance.is_claimed_or_missed(self, beat: Beat) -> Bool {
-  any entry in @card.entries {
-    entry.beat == beat and (entry.grade is not none or @furthest > beat.at + 150ms)
-  }
+// A beat is free until it's claimed, or the tune has been more than 150 ms past it. The claims use
+// this and the code uses `Entry.is_free`, so that each checks the other.
+spec fn Dance.has_free(self, entry: Entry) -> Bool {
+  entry.grade is none and @furthest <= entry.beat.at + 150ms
 }
 
 // The door and the tune are the same, claimed beats have kept their grades, missed beats haven't
@@ -59,9 +64,7 @@ spec fn undoes_nothing(earlier: Dance, later: Dance) -> Bool {
   later.door == earlier.door
     and later.tune == earlier.tune
     and every i, entry in earlier.card.entries {
-      if entry.grade is not none or earlier.furthest > entry.beat.at + 150ms {
-        later.card.entries.get(i) == entry
-      }
+      if not earlier.has_free(entry) { later.card.entries.get(i) == entry }
     }
     and every plank, mug in earlier.mugs.by_plank {
       if mug is :spilled(_) { later.mugs.by_plank[plank] == mug }
@@ -105,14 +108,14 @@ pub fn Dance.start_run_up(edit self) {
     last_tap: none,
   })
 
-  claim if @furthest >= 0s { @lane_time() == max(@furthest - 2s, 0s) }
+  claim @lane_time() == max(@furthest - 2s, 0s)
 
   // Every beat that has been claimed or missed becomes faint.
   claim every entry in @card.entries {
-    if entry.grade is not none or @furthest > entry.beat.at + 150ms { @faint_beats.has(entry.beat) }
+    if not @has_free(entry) { @faint_beats.has(entry.beat) }
   }
 
-  @run_up_left = @furthest.clamp(0s, run_up_length)
+  @run_up_left = min(@furthest, run_up_length)
   @faint_beats =
     @card.entries.filter(entry => not entry.is_free(@furthest)).map(entry => entry.beat)
 
@@ -130,18 +133,17 @@ pub fn Dance.advance(edit self, time: Duration) {
   claim if old @run_up_left == 0s { @furthest == old @furthest + time and @run_up_left == 0s }
 
   // The lane keeps its usual speed, and the tune moves only once the lane has caught up with it.
-  claim if old @furthest >= 0s {
-    @lane_time() == (old self).lane_time() + time and @furthest == max(old @furthest, @lane_time())
-  }
+  claim @lane_time() == (old self).lane_time() + time
+    and @furthest == max(old @furthest, @lane_time())
 
-  caught_up = time.clamp(0s, @run_up_left)
+  caught_up = min(time, @run_up_left)
   @run_up_left -= caught_up
   @furthest += time - caught_up
 }
 
 // Moves the dancer over by one plank, unless that would be off the door.
 pub fn Dance.shift(edit self, direction: Direction) {
-  // Nor does a shift.
+  // A shift moves no mug and claims no beat.
   claim identical(self, Dance { ..old self, plank: @plank })
   claim @plank == (old @plank + if direction is :up { -1 } else { 1 }).clamp(0, 5)
 
@@ -151,35 +153,38 @@ pub fn Dance.shift(edit self, direction: Direction) {
   }
 }
 
-// Whether the lane is within 150 ms of a beat for this foot that's neither claimed nor missed.
-spec fn Dance.has_claimable_beat(self, foot: Foot) -> Bool {
-  any entry in @card.entries {
-    entry.grade is none
-      and entry.beat.foot == foot
-      and entry.beat.at - 150ms <= @lane_time() <= entry.beat.at + 150ms
-      and @furthest <= entry.beat.at + 150ms
-  }
-}
-
 spec fn Dance.distance_to(self, beat: Beat) -> Duration {
   if @lane_time() < beat.at { beat.at - @lane_time() } else { @lane_time() - beat.at }
 }
 
-// Whether a faint beat for this foot is within 150 ms of the mark, and nearer than any free one.
+// Whether a free beat of this foot is at most `reach` from the mark.
+spec fn Dance.has_free_beat_within(self, foot: Foot, reach: Duration) -> Bool {
+  any entry in @card.entries {
+    @has_free(entry) and entry.beat.foot == foot and @distance_to(entry.beat) <= reach
+  }
+}
+
+spec fn Dance.has_claimable_beat(self, foot: Foot) -> Bool { @has_free_beat_within(foot, 150ms) }
+
+// Whether a faint beat of this foot is within 150 ms of the mark, and nearer than any free one.
 spec fn Dance.is_at_faint_beat(self, foot: Foot) -> Bool {
   any faint in @faint_beats {
     faint.foot == foot and @distance_to(faint) <= 150ms and every entry in @card.entries {
-      if entry.beat.foot == foot and entry.grade is none and @furthest <= entry.beat.at + 150ms {
+      if @has_free(entry) and entry.beat.foot == foot {
         @distance_to(faint) < @distance_to(entry.beat)
       }
     }
   }
 }
 
+spec fn Dance.calls_for_tap(self, foot: Foot) -> Bool {
+  @is_at_faint_beat(foot) or (@run_up_left > 0s and not @has_claimable_beat(foot))
+}
+
 // A press is meant for the nearest beat of its foot that's in reach, or for the free one on a tie.
 // It's a tap if that beat is faint, or if there's none and a run-up is playing.
 fn Dance.is_tap(self, foot: Foot) -> Bool {
-  claim result == (@is_at_faint_beat(foot) or (@run_up_left > 0s and not @has_claimable_beat(foot)))
+  claim result == @calls_for_tap(foot)
 
   to_free = @card.distance_to_claimable(foot, @lane_time(), @furthest)
   if to_free is none and @is_in_run_up() { return true }
@@ -191,73 +196,59 @@ fn Dance.is_tap(self, foot: Foot) -> Bool {
 
 // Brings a foot down on the plank that the dancer is on, unless the press is only a tap.
 pub fn Dance.press(edit self, foot: Foot) {
-  spec is_tap = (old self).is_at_faint_beat(foot)
-    or (old @run_up_left > 0s and not (old self).has_claimable_beat(foot))
-  spec is_step = not (is_tap or (old self).is_over())
+  spec before = old self
+  spec is_tap = before.calls_for_tap(foot)
+  spec is_step = not (is_tap or before.is_over())
+
+  // No press moves the lane or the dancer, or makes a beat faint.
+  claim identical(self, Dance {
+    ..before,
+    card: @card,
+    mugs: @mugs,
+    last_step: @last_step,
+    last_tap: @last_tap,
+  })
+
+  // The result is final once the tune has ended.
+  claim if before.is_over() { identical(self, before) }
 
   // **A tap is free.** It earns nothing, costs nothing, isn't a stray and jolts no mug.
-  claim if is_tap { identical(self, Dance { ..old self, last_tap: @last_tap }) }
+  claim if is_tap { identical(self, Dance { ..before, last_tap: @last_tap }) }
+
+  // A step is judged once, with this foot and at this time.
+  claim if is_step { @card == judged(before.card, foot, @lane_time(), @furthest) }
+
+  // **Same step, same hop,** whatever the time is, and whether or not a beat is claimed.
+  claim if is_step {
+    every plank in 0..plank_count {
+      @mugs.by_plank[plank]
+        == before.mugs.by_plank[plank].after_hop(@door.hop(Step { foot, plank: @plank }, plank))
+    }
+  }
+
+  // The rest say what the player can count on. **One press never claims two beats.**
+  claim every i in 0..@card.entries.size {
+    every j in 0..i {
+      @card.entries[i] == before.card.entries[i] or @card.entries[j] == before.card.entries[j]
+    }
+  }
+
+  // With a claimable beat, a press is never a stray. Only a step that has one adds to the score.
+  claim if before.has_claimable_beat(foot) { @card.strays == before.card.strays }
+  claim (@card.timing_score > before.card.timing_score)
+    == (is_step and before.has_claimable_beat(foot))
 
   // **Tapping along does no harm,** whatever other beats are near and whenever the run-up ends.
-  claim every faint in old @faint_beats {
-    if faint.foot == foot and faint.at - 100ms < @lane_time() < faint.at + 100ms {
-      @card == old @card and @mugs == old @mugs
+  claim every faint in before.faint_beats {
+    if faint.foot == foot and before.distance_to(faint) < 100ms {
+      @card == before.card and @mugs == before.mugs
     }
   }
 
   // **Nor does a faint beat get in the way** of a press that's within 100 ms of a free one.
-  claim every entry in (old @card).entries {
-    if entry.beat.foot == foot
-        and entry.grade is none
-        and @furthest <= entry.beat.at + 150ms
-        and entry.beat.at - 100ms <= @lane_time() <= entry.beat.at + 100ms
-        and not @is_over() {
-      @card.timing_score >= old @card.timing_score + 60
-    }
+  claim if before.has_free_beat_within(foot, 100ms) and not before.is_over() {
+    @card.timing_score >= before.card.timing_score + 60
   }
-
-  // Only carrying on makes a beat faint.
-  claim @faint_beats == old @faint_beats
-
-  // **Same step, same hop,** whatever the time is, and whether or not a beat is claimed.
-  claim identical(@door, old @door) and @plank == old @plank
-  claim if is_step {
-    every plank in 0..plank_count {
-      @mugs.by_plank[plank]
-        == (old @mugs).by_plank[plank].after_hop(@door.hop(Step { foot, plank: @plank }, plank))
-    }
-  }
-
-  // One press is one step, with this foot and at this time, so no two beats change.
-  claim @furthest == old @furthest and @run_up_left == old @run_up_left
-  claim if is_step { @card == judged(old @card, foot, @lane_time(), @furthest) }
-  claim @card.entries.size == old @card.entries.size
-  claim every i in 0..@card.entries.size {
-    every j in 0..i {
-      @card.entries[i] == (old @card).entries[i] or @card.entries[j] == (old @card).entries[j]
-    }
-  }
-
-  // A beat that has been claimed keeps its grade.
-  claim every i, entry in (old @card).entries {
-    if entry.grade is not none { @card.entries[i] == entry }
-  }
-
-  // A press that has a claimable beat is never a stray.
-  claim every entry in (old @card).entries {
-    if entry.grade is none
-        and entry.beat.foot == foot
-        and @furthest - 150ms <= entry.beat.at <= @lane_time() + 150ms {
-      @card.strays == old @card.strays
-    }
-  }
-
-  // Unless it's a tap, such a press always adds to the score, and no other press does.
-  claim (@card.timing_score > old @card.timing_score)
-    == (is_step and (old self).has_claimable_beat(foot))
-
-  // The result is final once the tune has ended.
-  claim if (old self).is_over() { identical(self, old self) }
 
   if @is_over() { return }
   at = @lane_time()
@@ -268,7 +259,7 @@ pub fn Dance.press(edit self, foot: Foot) {
 
   step = Step { foot, plank: @plank }
   verdict = @card.judge(foot, at, @furthest)
-  @last_step = JudgedStep { step, at, verdict, mugs_before: @mugs }
+  @last_step = JudgedStep { step, at, verdict }
   @mugs.jolt(@door, step)
 }
 
