@@ -3,7 +3,7 @@ import ./test_helpers/dances { app_on }
 
 // Lets the game run up to this reading of the clock, with a frame every half second.
 fn App.run_until(edit self, clock: Duration) {
-  while @clock < clock { @tick(min(@clock + 500ms, clock)) }
+  while @attempt.clock < clock { @tick(min(@attempt.clock + 500ms, clock)) }
 }
 
 fn App.run_and_apply(edit self, command: Command, clock: Duration) {
@@ -29,19 +29,23 @@ test "before the start, the dancer can walk about, but the tune and the mugs wai
   var app = App.new()
   app.apply(:shift(:down), 1s)
   app.apply(:press(:heel), 3s)
-  expect app.dance.plank == 3 and app.dance.furthest == 0s and app.dance.mugs == Mugs.new()
+  expect app.attempt.dance.plank == 3
+    and app.attempt.dance.furthest == 0s
+    and app.attempt.dance.mugs == Mugs.new()
 }
 
 test "beats are timed from the start, and the tune ends by itself" {
   app = finished_app()
-  expect app.phase is :finished and app.dance.score() == 600
+  expect app.attempt.phase is :finished and app.attempt.dance.score() == 600
 }
 
 test "the next door comes with fresh mugs and a clean card" {
   var app = finished_app()
   app.apply(:bring_door, 2m)
-  expect app.level.number == 2 and app.phase is :ready and app.dance.door.looseness == 5
-  expect app.dance.mugs == Mugs.new() and app.dance.score() == 0
+  expect app.level.number == 2
+    and app.attempt.phase is :ready
+    and app.attempt.dance.door.looseness == 5
+  expect app.attempt.dance.mugs == Mugs.new() and app.attempt.dance.score() == 0
 }
 
 test "the same door can be tried again" {
@@ -49,7 +53,7 @@ test "the same door can be tried again" {
   app.apply(:retry, 2m)
   app.apply(:start_or_pause, 3m)
   app.run_and_apply(:press(:heel), 3m + 3s)
-  expect app.level.number == 1 and app.dance.score() == 600
+  expect app.level.number == 1 and app.attempt.dance.score() == 600
 }
 
 test "a door can't be skipped" {
@@ -63,26 +67,26 @@ test "a door can't be skipped" {
 test "a key that comes after the end, but before the next frame, does nothing" {
   var app = App.new()
   app.apply(:start_or_pause, 0s)
-  app.run_until(app.dance.tune.length + 150ms)
-  app.apply(:press(:heel), app.dance.tune.length + 151ms)
-  expect app.phase is :finished and app.dance.mugs == Mugs.new()
+  app.run_until(app.attempt.dance.tune.length + 150ms)
+  app.apply(:press(:heel), app.attempt.dance.tune.length + 151ms)
+  expect app.attempt.phase is :finished and app.attempt.dance.mugs == Mugs.new()
 }
 
 test "a pause stops the tune, the dancer and the mugs" {
   var app = App.new()
   app.apply(:start_or_pause, 0s)
   app.run_and_apply(:start_or_pause, 2s)
-  before = app.dance
+  before = app.attempt.dance
   app.apply(:press(:heel), 3s)
   app.apply(:shift(:up), 4s)
   app.tick(1h)
-  expect app.dance == before
+  expect app.attempt.dance == before
   app.apply(:start_or_pause, 1h)
   app.run_until(1h + 2s)
-  expect app.dance.lane_time() == 2s and app.dance.plank == before.plank
-  expect app.dance.card == before.card and app.dance.mugs == before.mugs
+  expect app.attempt.dance.lane_time() == 2s and app.attempt.dance.plank == before.plank
+  expect app.attempt.dance.card == before.card and app.attempt.dance.mugs == before.mugs
   app.run_and_apply(:press(:heel), 1h + 3s)
-  expect app.dance.score() == 600
+  expect app.attempt.dance.score() == 600
 }
 
 test "a paused dance can be started again" {
@@ -91,7 +95,7 @@ test "a paused dance can be started again" {
     app.apply(command, 1s)
   }
 
-  expect app.phase is :ready and app.dance.mugs == Mugs.new()
+  expect app.attempt.phase is :ready and app.attempt.dance.mugs == Mugs.new()
 }
 
 // Starts the tune on this door, and stamps on every plank until no mug is left.
@@ -99,7 +103,7 @@ fn app_with_no_mugs(number: Int) -> App {
   var app = app_on(number)
   app.apply(:start_or_pause, 0s)
   for _ in 0..2 { app.apply(:shift(:up), 0s) }
-  while app.dance.mugs.standing_count() > 0 {
+  while app.attempt.dance.mugs.standing_count() > 0 {
     for _ in 0..60 { app.apply(:press(:heel), 0s) }
     app.apply(:shift(:down), 0s)
   }
@@ -110,24 +114,24 @@ fn app_with_no_mugs(number: Int) -> App {
 test "each door leads to a looser one, well past the sixth" {
   var app = App.new()
   for number in 1..=14 {
-    looseness = app.dance.door.looseness
+    looseness = app.attempt.dance.door.looseness
     app.apply(:start_or_pause, 1m * number)
     app.run_and_apply(:bring_door, 1m * (number + 1))
-    expect app.level.number == number + 1 and app.dance.door.looseness > looseness
+    expect app.level.number == number + 1 and app.attempt.dance.door.looseness > looseness
   }
 }
 
 test "with every mug down, the tune plays to its end, and then there's a looser door" {
   number = each(1, 2, 6, 7)
   var app = app_with_no_mugs(number)
-  first = app.dance.tune.beats[0]
+  first = app.attempt.dance.tune.beats[0]
   app.run_and_apply(:press(first.foot), first.at)
-  expect app.dance.card.timing_score == 100 and app.dance.score() == 0
+  expect app.attempt.dance.card.timing_score == 100 and app.attempt.dance.score() == 0
 
-  app.run_until(app.dance.tune.length + 150ms)
-  expect app.phase is :dancing
-  app.tick(app.dance.tune.length + 151ms)
-  expect app.phase is :finished
+  app.run_until(app.attempt.dance.tune.length + 150ms)
+  expect app.attempt.phase is :dancing
+  app.tick(app.attempt.dance.tune.length + 151ms)
+  expect app.attempt.phase is :finished
 
   app.apply(:bring_door, 1m)
   expect app.is_afresh_on(number + 1)
@@ -144,17 +148,17 @@ test "a retry keeps the door that's out, from a pause or after the tune" {
 test "a dance that's under way can't be started again, or left for the next door from a pause" {
   var app = app_with_no_mugs(2)
   app.run_and_apply(:retry, 1s)
-  expect app.phase is :dancing and app.dance.furthest == 1s
+  expect app.attempt.phase is :dancing and app.attempt.dance.furthest == 1s
   app.run_and_apply(:start_or_pause, 2s)
   app.apply(:bring_door, 1m)
-  expect app.phase is :paused and app.level.number == 2
+  expect app.attempt.phase is :paused and app.level.number == 2
 }
 
 test "a dance counts when its tune ends, even if a command comes before the next frame" {
   var app = App.new()
   app.apply(:start_or_pause, 0s)
   app.run_and_apply(:press(:heel), 3s)
-  end = app.dance.tune.length + 150ms
+  end = app.attempt.dance.tune.length + 150ms
   app.run_until(end)
   expect app.book == Book {}
   app.apply(each(Command.bring_door, :retry, :start_or_pause, :press(:toe)), end + 1us)
@@ -165,7 +169,7 @@ test "a dance that's started again leaves no trace" {
   var app = App.new()
   app.apply(:start_or_pause, 0s)
   app.run_and_apply(:press(:heel), 3s)
-  app.run_and_apply(:start_or_pause, app.dance.tune.length + 150ms)
+  app.run_and_apply(:start_or_pause, app.attempt.dance.tune.length + 150ms)
   app.apply(:retry, 1m)
   expect app == App.new()
 }

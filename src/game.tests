@@ -1,6 +1,6 @@
 // Plays the whole game by its keys, beside a plain model of README.md's rules. The model takes each
 // door's braces and tune from level.stet, and shares no other code with the game.
-import ./app { Phase }
+import ./attempt { Phase }
 import ./door { Foot }
 import ./level { Level }
 import ./test_helpers/screens { listed }
@@ -150,10 +150,11 @@ fn stop_both(edit game: Game, edit model: Model, time: Duration, keys: Str = "")
 }
 
 fn expect_agreement(edit game: Game, model: Model) {
-  dance = game.app.dance
+  dance = game.app.attempt.dance
   insets =
     dance.mugs.by_plank.map(mug => if mug is :standing(inset) { some(Int(inset)) } else { none })
-  expect (game.app.phase, dance.furthest, dance.plank) == (model.phase, model.furthest, model.plank)
+  expect (game.app.attempt.phase, dance.furthest, dance.plank)
+    == (model.phase, model.furthest, model.plank)
   expect dance.lane_time() == model.lane_time
   expect insets == model.insets
   book = game.app.book
@@ -245,7 +246,7 @@ test "Space carries on after a Ctrl-Z that was typed during a stop" {
   stop_both(edit game, edit model, 1m, "\x1a")
   play_both(edit game, edit model, "", 1s)
   play_both(edit game, edit model, " ", 2100ms)
-  expect game.app.phase is :dancing and game.app.dance.furthest == 3s
+  expect game.app.attempt.phase is :dancing and game.app.attempt.dance.furthest == 3s
 }
 
 // Presses are this far apart, so that they crowd round the end of a run-up.

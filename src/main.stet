@@ -57,14 +57,14 @@ fn open_game() -> App {
 fn save_if_due(edit app: App) {
   // **The whole book is saved when a tune has ended,** and never during a dance.
   claim book_file.save.calls.size
-    == if old app.is_save_due and old app.phase is not :dancing { 1 } else { 0 }
+    == if old app.is_save_due and old app.attempt.phase is not :dancing { 1 } else { 0 }
   claim before book_file.save(book) { book == old app.book }
 
   // The warning goes only after a save that worked, and the game takes in only what that found.
   claim before App.note_save(_, found) { last book_file.save returned found }
   claim if book_file.save called { app.has_file_failed == not book_file.save returned _ }
 
-  if not app.is_save_due or app.phase is :dancing { return }
+  if not app.is_save_due or app.attempt.phase is :dancing { return }
   found = book_file.save(app.book) catch _ { return app.note_file_failure() }
   app.note_save(found)
 }

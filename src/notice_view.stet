@@ -56,7 +56,7 @@ pub fn draw_welcome(edit frame: Frame, app: App) {
 }
 
 pub fn draw_result(edit frame: Frame, app: App) {
-  dance = app.dance
+  dance = app.attempt.dance
   put_centered(edit frame, first_row, remark(dance.mugs.standing_count()))
   sum = "{tally(dance)} = {dance.score().with_commas()}"
   put_centered(edit frame, first_row + 1, sum, heading)
@@ -72,7 +72,7 @@ pub fn draw_result(edit frame: Frame, app: App) {
 
 // How the dance that has just ended measures up to the door's best and to the ribbons.
 fn standing(app: App) -> List<(Text, Style)> {
-  (level, score) = (app.level, app.dance.score())
+  (level, score) = (app.level, app.attempt.dance.score())
   best = app.book.best(level) else panic("a finished door is in the book")
   var phrases = List<(Text, Style)>()
   phrases.push(if app.is_new_best() { ("New best!", cheer) } else { best_phrase(best) })

@@ -96,7 +96,7 @@ test "a pause in a run-up says so, and leaves a faint beat where it is" {
 
 test "tapping along lights the mark, and changes neither the score nor the mugs" {
   var game = after_two_beats(), untapped = after_two_beats()
-  mugs = game.app.dance.mugs
+  mugs = game.app.attempt.dance.mugs
   game.play("  ", 200ms)
   for _ in 0..10 { game.play("d", 50ms) }
   game.play("", 400ms)
@@ -104,14 +104,14 @@ test "tapping along lights the mark, and changes neither the score nor the mugs"
   expect is_mark_lit(game.frame(), :heel) and not game.screen().contains("°o°")
   game.play("", 600ms)
   game.play("f", 280ms)
-  expect game.app.dance.mugs == mugs and game.screen().contains("timing 200 × 6 mugs")
+  expect game.app.attempt.dance.mugs == mugs and game.screen().contains("timing 200 × 6 mugs")
   game.play("", 320ms)
   game.play("d")
   expect_three_perfect(edit game)
 
   pause(edit untapped, :space)
   expect_whole_run_up(edit untapped)
-  expect game.app.dance.mugs == untapped.app.dance.mugs
+  expect game.app.attempt.dance.mugs == untapped.app.attempt.dance.mugs
 }
 
 test "a run-up gives no second try at a missed beat" {
@@ -128,16 +128,16 @@ test "a run-up gives no second try at a missed beat" {
 
 test "a run-up near the start is shorter, and a stray after it counts" {
   var game = Game()
-  mugs = game.app.dance.mugs
+  mugs = game.app.attempt.dance.mugs
   game.play(" ", 1s)
   game.play("  ", 500ms)
   game.play("d", 480ms)
-  expect is_getting_ready(edit game) and game.app.dance.mugs == mugs
+  expect is_getting_ready(edit game) and game.app.attempt.dance.mugs == mugs
   game.play("", 20ms)
   expect not is_getting_ready(edit game)
   game.play("", 500ms)
   game.play("d", 1500ms)
-  expect game.app.dance.mugs != mugs
+  expect game.app.attempt.dance.mugs != mugs
   game.play("d")
   expect_result(
     edit game,
@@ -201,12 +201,12 @@ test "a beat that was hit early can be tapped when it's due, though the run-up h
   var game = Game(door: 10)
   game.play(" ", 2960ms)
   game.play("d", 10ms)
-  mugs = game.app.dance.mugs
+  mugs = game.app.attempt.dance.mugs
   pause(edit game, each(Cause.space, :ctrl_z))
   game.play(" ", 2030ms)
   expect not is_getting_ready(edit game) and not is_mark_lit(game.frame(), :heel)
   game.play("d")
-  expect game.app.dance.mugs == mugs and is_mark_lit(game.frame(), :heel)
+  expect game.app.attempt.dance.mugs == mugs and is_mark_lit(game.frame(), :heel)
   expect beat_at_mark(game.frame(), :heel) == "faint [D]"
   game.play("", 460ms)
   game.play("f")
@@ -221,7 +221,7 @@ test "a faint beat can be tapped again and again, but only for 150 ms and with i
   var game = Game()
   game.play(" ", 3s)
   game.play("d", 20ms)
-  mugs = game.app.dance.mugs
+  mugs = game.app.attempt.dance.mugs
   game.play("  ", 2050ms)
   stray = each("d", "f")
   if stray == "d" {
@@ -229,9 +229,9 @@ test "a faint beat can be tapped again and again, but only for 150 ms and with i
     game.play("d", 10ms)
   }
 
-  expect game.app.dance.mugs == mugs and game.screen().contains("timing 100 × 6 mugs")
+  expect game.app.attempt.dance.mugs == mugs and game.screen().contains("timing 100 × 6 mugs")
   game.play(stray)
-  expect game.app.dance.mugs != mugs and game.screen().contains("timing 80 × 6 mugs")
+  expect game.app.attempt.dance.mugs != mugs and game.screen().contains("timing 80 × 6 mugs")
 }
 
 // Door 6 begins with a heel at 3.0 s, and toes at 3.4 s and 3.6 s. This hits the heel, and types
@@ -291,11 +291,11 @@ test "a very late press for a free beat is a tap if the faint beat after it is n
 
 test "a beat that's claimed in a run-up doesn't become faint" {
   var game = Game()
-  mugs = game.app.dance.mugs
+  mugs = game.app.attempt.dance.mugs
   game.play(" ", 3130ms)
   game.play("  ", 1870ms)
   game.play("d")
-  expect game.screen().contains("Perfect!") and game.app.dance.mugs != mugs
+  expect game.screen().contains("Perfect!") and game.app.attempt.dance.mugs != mugs
   expect beat_at_mark(game.frame(), :heel) == ""
   game.play("", 140ms)
   game.play("d")

@@ -1,8 +1,10 @@
 // What the screen shows, and what each key does.
 import extra/term_ui as ui
 import extra/tui { Color, Frame, Key, Style }
-import ./app { App, Command, Phase }
+import ./app { App }
+import ./attempt { Phase }
 import ./book_view
+import ./command { Command }
 import ./door_view
 import ./lane_view
 import ./notice_view
@@ -75,14 +77,14 @@ fn handle_keys(edit app: App, has_room: Bool) {
 fn handle_frames(edit app: App, has_room: Bool) {
   // A frame can pause a dance that can't be seen, but it never starts one or takes a step.
   claim before App.apply(current, command, _) {
-    command is :start_or_pause and current.phase is :dancing and not has_room
+    command is :start_or_pause and current.attempt.phase is :dancing and not has_room
   }
 
   // **The tune keeps to the clock,** since a frame passes on its reading unchanged.
   claim before App.tick(_, clock) { last ui.elapsed returned clock }
   claim before App.apply(_, _, clock) { last ui.elapsed returned clock }
 
-  if app.phase is :dancing and ui.every("frame", frame_period) {
+  if app.attempt.phase is :dancing and ui.every("frame", frame_period) {
     // A dance that can't be seen is paused.
     if has_room { app.tick(ui.elapsed()) } else { app.apply(:start_or_pause, ui.elapsed()) }
   }
@@ -127,12 +129,12 @@ fn draw_stage(edit frame: Frame, app: App) {
   }
 
   // This hangs from the bunting.
-  if app.has_file_failed and app.phase is :ready | :finished {
+  if app.has_file_failed and app.attempt.phase is :ready | :finished {
     alarm = Style { color: :red, bold: true, reverse: true }
     notice_view.put_centered(edit frame, 1, " Scores aren't being saved ", alarm)
   }
 
-  help = if app.selection is none { key_help(app.phase) } else { book_help }
+  help = if app.selection is none { key_help(app.attempt.phase) } else { book_help }
   frame.put(1, stage_rows - 1, help, Style { dim: true })
 }
 
@@ -142,29 +144,30 @@ fn draw_barn(edit frame: Frame, app: App) {
   // The flags lose their color from left to right as the tune goes by.
   draw_bunting(
     edit frame,
-    faded: app.dance.furthest.micros() * flag_count / app.dance.tune.length.micros(),
+    faded: app.attempt.dance.furthest.micros() * flag_count
+      / app.attempt.dance.tune.length.micros(),
   )
-  match app.phase {
+  match app.attempt.phase {
     :ready => notice_view.draw_welcome(edit frame, app)
     :dancing => {
-      lane_view.draw(edit frame, app.dance)
-      if app.dance.is_in_run_up() {
+      lane_view.draw(edit frame, app.attempt.dance)
+      if app.attempt.dance.is_in_run_up() {
         notice_view.put_centered(edit frame, 2, " Get ready ", banner)
       }
     }
     :paused => {
-      lane_view.draw(edit frame, app.dance)
+      lane_view.draw(edit frame, app.attempt.dance)
       notice_view.put_centered(edit frame, 2, " Paused ", banner)
     }
     :finished => notice_view.draw_result(edit frame, app)
   }
 
-  door_view.draw(edit frame, app.dance)
+  door_view.draw(edit frame, app.attempt.dance)
 }
 
 fn draw_header(edit frame: Frame, app: App) {
   frame.put(1, 0, "Door {app.level.number}: {app.level.name()}", Style { bold: true })
-  tally = notice_view.tally(app.dance)
+  tally = notice_view.tally(app.attempt.dance)
   frame.put(stage_columns - 1 - tally.char_count(), 0, tally, Style { bold: true })
 }
 

@@ -15,18 +15,20 @@ test "one key is one step" {
   var game = Game()
   game.play(" ", 3s)
   game.play("d")
-  expect game.app.dance.mugs.by_plank[2] == :standing(160) and game.app.dance.card.strays == 0
+  expect game.app.attempt.dance.mugs.by_plank[2] == :standing(160)
+    and game.app.attempt.dance.card.strays == 0
 }
 
 test "on every door, one key claims one beat and moves the mug underfoot by one hop" {
   door = each(1..=7)
   (key, foot, force) = each(("d", Foot.heel, 2), ("f", Foot.toe, 1))
   var game = Game(door: door)
-  beat = game.app.dance.tune.beats.first_where(each => each.foot == foot) else panic("it has both")
+  beat = game.app.attempt.dance.tune.beats.first_where(each => each.foot == foot)
+    else panic("it has both")
   game.play(" ", beat.at)
   game.play(key)
-  expect game.app.dance.mugs.by_plank[2] == :standing(192 - 4 * force * (door + 3))
-  expect game.app.dance.card.timing_score == 100 and game.app.dance.card.strays == 0
+  expect game.app.attempt.dance.mugs.by_plank[2] == :standing(192 - 4 * force * (door + 3))
+  expect game.app.attempt.dance.card.timing_score == 100 and game.app.attempt.dance.card.strays == 0
 }
 
 test "a key is judged at its own time, between frames" {
@@ -34,20 +36,20 @@ test "a key is judged at its own time, between frames" {
   game.play(" ", 3045ms)
   game.session.advance(6ms)
   game.play("d")
-  expect game.app.dance.card.entries[0].grade == :good
+  expect game.app.attempt.dance.card.entries[0].grade == :good
 }
 
 test "the arrows, K and J shift the dancer" {
   (keys, plank) = each(("\x1b[A", 1), ("k", 1), ("\x1b[B", 3), ("jJ", 4))
   var game = Game()
   game.play(keys)
-  expect game.app.dance.plank == plank
+  expect game.app.attempt.dance.plank == plank
 }
 
 test "K, J and R work with Caps Lock too" {
   var game = Game()
   game.play("KKJ")
-  expect game.app.dance.plank == 1
+  expect game.app.attempt.dance.plank == 1
   game.play(" D R")
   expect game.app == App.new()
 }
@@ -58,7 +60,7 @@ fn game_in(phase: Phase) -> Game {
   if phase is not :ready { game.play(" d") }
   if phase is :paused { game.play(" ") }
   if phase is :finished { game.play("", 1m) }
-  expect game.app.phase == phase
+  expect game.app.attempt.phase == phase
   game
 }
 
@@ -189,7 +191,7 @@ test "the game opens with the tune's name and how to play" {
 
 test "the bunting shows how much of the tune has gone" {
   var game = Game()
-  game.play(" ", game.app.dance.tune.length / 2)
+  game.play(" ", game.app.attempt.dance.tune.length / 2)
   expect game.screen().lines()[1].count("▽") == 13 and game.screen().lines()[1].count("▼") == 13
 }
 
@@ -224,23 +226,23 @@ test "a window that's too small pauses the dance, and says so" {
   game.play("", 1m)
   expect game.screen().contains("needs 80 columns")
   game.resize((80, 24))
-  expect game.screen().contains("Paused") and game.app.dance.furthest == 1020ms
+  expect game.screen().contains("Paused") and game.app.attempt.dance.furthest == 1020ms
 }
 
 test "Space can't start a dance in a window that's too small" {
   var game = Game((79, 24))
   game.play(" ", 20ms)
   game.play("", 1m)
-  expect game.app.phase is :ready and game.app.dance.furthest == 0s
+  expect game.app.attempt.phase is :ready and game.app.attempt.dance.furthest == 0s
 }
 
 test "a step between the window's shrinking and the next frame doesn't count" {
   var game = Game()
   game.play(" ", 3s)
-  before = game.app.dance
+  before = game.app.attempt.dance
   game.resize((80, 23))
   game.play("d")
-  expect game.app.dance == before
+  expect game.app.attempt.dance == before
 }
 
 test "holding Space in a window that's too small doesn't play the tune" {
@@ -249,17 +251,17 @@ test "holding Space in a window that's too small doesn't play the tune" {
   game.play(" ")
   game.resize((79, 24))
   for _ in 0..100 { game.play(" ", 30ms) }
-  expect game.app.dance.furthest == 1s
+  expect game.app.attempt.dance.furthest == 1s
 }
 
 test "Ctrl-Z in a dance is a hold-up, even if the window has just become too small" {
   var game = game_in(:dancing)
-  before = game.app.dance
+  before = game.app.attempt.dance
   game.resize((79, 24))
   game.play("\x1a")
   game.resize((80, 24))
   game.play(each("", " ", "r", "d", "j"), 1s)
-  expect game.app.phase is :paused and game.app.dance == before
+  expect game.app.attempt.phase is :paused and game.app.attempt.dance == before
 }
 
 test "a result isn't thrown away while the window is too small to show it" {
@@ -295,10 +297,11 @@ test "any keys, waits and window sizes can be drawn, and only steps move mugs" (
   var game = Game()
   game.play(" ")
   for action in actions_in(turns) {
-    before = game.app.dance
+    before = game.app.attempt.dance
     game.act(action)
     if action is not :press(:heel | :toe | :stamp | :retry | :enter) {
-      expect game.app.dance.mugs == before.mugs and game.app.dance.card == before.card
+      expect game.app.attempt.dance.mugs == before.mugs
+        and game.app.attempt.dance.card == before.card
     }
   }
 }
@@ -311,30 +314,30 @@ test "a game that can't be seen is just as it was left" (phase: Phase, turns: Tu
   for action in actions_in(turns) {
     if action is :resize(columns, rows) and columns >= 80 and rows >= 24 { continue }
     game.act(action)
-    expect game.app.phase == left.phase and game.app.level == left.level
-    expect game.app.dance == left.dance and game.app.selection is none
+    expect game.app.attempt.phase == left.attempt.phase and game.app.level == left.level
+    expect game.app.attempt.dance == left.attempt.dance and game.app.selection is none
   }
 
   // The keys work again as soon as there's room.
   game.resize((80, 24))
   game.play("r ")
-  expect game.app.phase is :dancing
+  expect game.app.attempt.phase is :dancing
 }
 
 test "a step at the last moment doesn't leave a splash on the result" {
   var game = Game()
-  game.play(" ", game.app.dance.tune.length + 140ms)
+  game.play(" ", game.app.attempt.dance.tune.length + 140ms)
   game.play("d")
   expect game.screen().contains("°o°")
   game.play("", 20ms)
-  expect game.app.phase is :finished and not game.screen().contains("°o°")
+  expect game.app.attempt.phase is :finished and not game.screen().contains("°o°")
 }
 
 test "Q, Ctrl-C or Ctrl-Z counts a tune that has ended since the last frame, and no other" {
   (wait, best) = each<(Duration, Int?)>((0s, none), (1us, 600))
   var game = Game()
   game.play(" ", 3s)
-  game.play("d", game.app.dance.tune.length - 3s + 150ms)
+  game.play("d", game.app.attempt.dance.tune.length - 3s + 150ms)
   game.session.advance(wait)
   game.session.send_keys(each("q", "Q", "\x03", "\x1a"))
   _ = game.screen()
@@ -366,6 +369,6 @@ test "Enter in the book brings out the selected door afresh, even if it's the on
   (keys, door) = each(("", 3), ("k", 2), ("kkk", 1))
   game.play("b{keys}\r")
   var fresh = Game(door: door)
-  expect game.app.dance == fresh.app.dance and game.app.phase is :ready
+  expect game.app.attempt.dance == fresh.app.attempt.dance and game.app.attempt.phase is :ready
   expect game.screen().lines()[0] == fresh.screen().lines()[0]
 }

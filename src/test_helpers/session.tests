@@ -66,7 +66,7 @@ pub fn Game.play(edit self, keys: Str, then_wait: Duration = 0s) {
   _ = @screen()
   for gap in frame_gaps(then_wait) {
     @session.advance(gap)
-    if @app.phase is :dancing { _ = @screen() }
+    if @app.attempt.phase is :dancing { _ = @screen() }
   }
 
   _ = @screen()
@@ -83,9 +83,9 @@ pub fn Game.stop_for(edit self, time: Duration, typed_meanwhile: Str = "") {
 pub fn danced(perfect: Int, good: Int, shifts: Str) -> Game {
   var game = Game()
   game.play(" ")
-  for index, beat in copy game.app.dance.tune.beats {
+  for index, beat in copy game.app.attempt.dance.tune.beats {
     late_by = if index < perfect { 0ms } else if index < perfect + good { 80ms } else { 120ms }
-    game.play("", beat.at + late_by - game.app.dance.furthest)
+    game.play("", beat.at + late_by - game.app.attempt.dance.furthest)
     game.play("{if beat.foot is :heel { "d" } else { "f" }}{Char(shifts[index % shifts.size])}")
   }
 
