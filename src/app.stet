@@ -3,16 +3,13 @@
 import ./attempt {
   Attempt, after_command, after_hold_up, after_tick, gives_no_second_try, makes_no_leap,
 }
-import ./book { Book, Score, is_merger, is_recorded, loses_nothing }
+import ./book { Book, Score, loses_nothing }
+import ./bookkeeping { Bookkeeping, after_file_failure, after_record, after_save }
 import ./command { Command }
 import ./level { Level }
 
 pub type App {
-  pub readonly book: Book,
-  // Whether a tune has ended since the last try to save the book.
-  pub readonly is_save_due: Bool = false,
-  // Whether the last try to read or save it failed.
-  pub readonly has_file_failed: Bool = false,
+  pub readonly bookkeeping: Bookkeeping,
   // The door that's out.
   pub readonly level: Level,
   pub readonly attempt: Attempt,
@@ -25,18 +22,18 @@ pub type App {
   claim @attempt.dance.door == @level.door() and @attempt.dance.tune == @level.tune()
 
   // **The door that's out is open.**
-  claim @level.number <= @book.bests.size + 1
+  claim @level.number <= @bookkeeping.book.bests.size + 1
 
   // So is the one that's selected, and the book is never open in a dance or a pause.
   claim if @selection is some(selected) {
-    selected.number <= @book.bests.size + 1 and @attempt.phase is :ready | :finished
+    selected.number <= @bookkeeping.book.bests.size + 1 and @attempt.phase is :ready | :finished
   }
 
   // A door whose result is showing has been finished.
-  claim if @attempt.phase is :finished { @level.number <= @book.bests.size }
+  claim if @attempt.phase is :finished { @level.number <= @bookkeeping.book.bests.size }
 
   // **No best is lowered and no door closes,** by these methods or by any that's added later.
-  claim every method { loses_nothing(old @book, @book) }
+  claim every method { loses_nothing(old @bookkeeping.book, @bookkeeping.book) }
 
   // Nor does any of them make the tune leap ahead, or give a second try at a beat.
   claim every method { makes_no_leap(old @attempt, @attempt) }
@@ -44,28 +41,25 @@ pub type App {
 
 // The game starts at the welcome of the furthest open door.
 pub fn App.new(book: Book = Book {}) -> App {
-  claim result.book == book and result.level.number == book.bests.size + 1
+  claim result.bookkeeping.book == book and result.level.number == book.bests.size + 1
   claim result.attempt == Attempt.new(result.level) and result.selection is none
 
   level = book.furthest_open()
-  App { book, level, attempt: Attempt.new(level) }
+  App { bookkeeping: Bookkeeping.new(book), level, attempt: Attempt.new(level) }
 }
 
-// The book has been saved, on top of `found`. That may have bests that this game hasn't seen.
 pub fn App.note_save(edit self, found: Book) {
-  claim is_merger(@book, old @book, found) and not @is_save_due and not @has_file_failed
+  claim @bookkeeping == after_save(old @bookkeeping, found)
   claim @level == old @level and @attempt == old @attempt and @selection == old @selection
 
-  @book = @book.merged_with(found)
+  @bookkeeping.note_save(found)
   @best_to_beat = max(@best_to_beat, found.best(@level) else 0)
-  (@is_save_due, @has_file_failed) = (false, false)
 }
 
-// The book couldn't be read or saved. The next try comes when a tune ends.
 pub fn App.note_file_failure(edit self) {
-  claim identical(self, App { ..old self, is_save_due: false, has_file_failed: true })
+  claim identical(self, App { ..old self, bookkeeping: after_file_failure(old @bookkeeping) })
 
-  (@is_save_due, @has_file_failed) = (false, true)
+  @bookkeeping.note_file_failure()
 }
 
 pub fn App.is_new_best(self) -> Bool { @attempt.dance.score() > @best_to_beat }
@@ -76,20 +70,17 @@ pub fn App.tick(edit self, clock: Duration) {
   claim @attempt == later and @level == old @level and @selection == old @selection
 
   // **A dance counts the moment its tune ends,** and nothing else does.
-  spec has_ended = (old @attempt).phase is :dancing and later.phase is :finished
-  claim if has_ended {
-    is_recorded(@book, old @book, @level.number, (old @attempt).dance.score())
-  } else {
-    @book == old @book
-  }
-
-  claim @is_save_due == (has_ended or old @is_save_due) and @has_file_failed == old @has_file_failed
+  claim @bookkeeping
+    == if (old @attempt).phase is :dancing and later.phase is :finished {
+      after_record(old @bookkeeping, @level, (old @attempt).dance.score())
+    } else {
+      old @bookkeeping
+    }
 
   was_dancing = @attempt.phase is :dancing
   @attempt.tick(clock)
   if was_dancing and @attempt.phase is :finished {
-    @book.record(@level, @attempt.dance.score())
-    @is_save_due = true
+    @bookkeeping.record(@level, @attempt.dance.score())
   }
 }
 
@@ -109,8 +100,7 @@ pub fn App.apply(edit self, command: Command, clock: Duration) {
   spec new_door = before.door_asked_for(command)
 
   // No command changes the book, or keeps a tune that has just ended out of it.
-  claim @book == before.book
-  claim @is_save_due == before.is_save_due and @has_file_failed == before.has_file_failed
+  claim @bookkeeping == before.bookkeeping
 
   // A door that's asked for begins afresh. Any other command goes to the attempt, unless the book
   // is open.
@@ -127,7 +117,7 @@ pub fn App.apply(edit self, command: Command, clock: Duration) {
     (:open_or_close_book, none) if before.attempt.phase is :ready | :finished => some(@level.number)
     (:open_or_close_book | :bring_door, _) | (_, none) => none
     (:shift(:up), some(number)) => some(max(number - 1, 1))
-    (:shift(:down), some(number)) => some(min(number + 1, @book.bests.size + 1))
+    (:shift(:down), some(number)) => some(min(number + 1, @bookkeeping.book.bests.size + 1))
     (_, some(number)) => some(number)
   }
 
@@ -158,7 +148,9 @@ fn App.apply_in_book(edit self, command: Command, selected: Level) {
 
   match command {
     :shift(:up) => if selected.number > 1 { @selection = Level { number: selected.number - 1 } }
-    :shift(:down) => if selected != @book.furthest_open() { @selection = selected.next() }
+    :shift(:down) => if selected != @bookkeeping.book.furthest_open() {
+      @selection = selected.next()
+    }
     :bring_door => @bring_out(selected)
     :open_or_close_book => @selection = none
     :press(_) | :start_or_pause | :retry => {}
@@ -181,15 +173,13 @@ spec fn App.door_asked_for(self, command: Command) -> Level? {
 
 // Everything begins afresh but the book, and how its saving stands.
 fn App.bring_out(edit self, level: Level) {
-  proved require level.number <= @book.bests.size + 1
+  proved require level.number <= @bookkeeping.book.bests.size + 1
 
   self = App {
-    book: @book,
-    is_save_due: @is_save_due,
-    has_file_failed: @has_file_failed,
+    bookkeeping: @bookkeeping,
     level,
     attempt: Attempt.new(level),
-    best_to_beat: @book.best(level) else 0,
+    best_to_beat: @bookkeeping.book.best(level) else 0,
   }
 }
 

@@ -13,7 +13,7 @@ fn App.run_and_apply(edit self, command: Command, clock: Duration) {
 
 // Whether everything but the book is as if the game had just started on this door.
 fn App.is_afresh_on(self, door: Int) -> Bool {
-  self == App { ..app_on(door), book: @book, is_save_due: @is_save_due }
+  self == App { ..app_on(door), bookkeeping: @bookkeeping } and not @bookkeeping.has_file_failed
 }
 
 // The first tune has been played through, with its first beat hit and nothing else.
@@ -160,9 +160,9 @@ test "a dance counts when its tune ends, even if a command comes before the next
   app.run_and_apply(:press(:heel), 3s)
   end = app.attempt.dance.tune.length + 150ms
   app.run_until(end)
-  expect app.book == Book {}
+  expect app.bookkeeping.book == Book {}
   app.apply(each(Command.bring_door, :retry, :start_or_pause, :press(:toe)), end + 1us)
-  expect app.book.bests == [600]
+  expect app.bookkeeping.book.bests == [600]
 }
 
 test "a dance that's started again leaves no trace" {
@@ -178,5 +178,5 @@ test "a new best has to beat what the save found, too" {
   (found, is_new_best) = each((300, true), (600, false), (900, false))
   var app = finished_app()
   app.note_save(Book { bests: [found, 0] })
-  expect app.is_new_best() == is_new_best and app.book.bests == [max(found, 600), 0]
+  expect app.is_new_best() == is_new_best and app.bookkeeping.book.bests == [max(found, 600), 0]
 }

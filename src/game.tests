@@ -157,7 +157,7 @@ fn expect_agreement(edit game: Game, model: Model) {
     == (model.phase, model.furthest, model.plank)
   expect dance.lane_time() == model.lane_time
   expect insets == model.insets
-  book = game.app.book
+  book = game.app.bookkeeping.book
   for number in 1..=book.bests.size + 2 {
     expect book.best(Level { number }) == model.best(number)
     expect (number <= book.furthest_open().number) == model.is_open(number)
@@ -310,5 +310,5 @@ test "going back through the book keeps every door open, and only better dances 
     for key in ["b", "j", "b"] { play_both(edit game, edit model, key) }
   }
 
-  expect game.app.book.bests == [600, 600, 600, 0]
+  expect game.app.bookkeeping.book.bests == [600, 600, 600, 0]
 }

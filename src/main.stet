@@ -39,10 +39,10 @@ claim never uses App.tick except [view.show]
 
 fn open_game() -> App {
   // The game starts from the saved book, or else from an empty one with a warning.
-  claim if result.has_file_failed {
-    result.book == Book {}
+  claim if result.bookkeeping.has_file_failed {
+    result.bookkeeping.book == Book {}
   } else {
-    book_file.load returned result.book
+    book_file.load returned result.bookkeeping.book
   }
 
   book = book_file.load() catch _ {
@@ -57,15 +57,17 @@ fn open_game() -> App {
 fn save_if_due(edit app: App) {
   // **The whole book is saved when a tune has ended,** and never during a dance.
   claim book_file.save.calls.size
-    == if old app.is_save_due and old app.attempt.phase is not :dancing { 1 } else { 0 }
-  claim before book_file.save(book) { book == old app.book }
+    == if old app.bookkeeping.is_save_due and old app.attempt.phase is not :dancing { 1 } else { 0 }
+  claim before book_file.save(book) { book == old app.bookkeeping.book }
 
   // The warning goes only after a save that worked, and the game takes in only what that found.
   claim before App.note_save(_, found) { last book_file.save returned found }
-  claim if book_file.save called { app.has_file_failed == not book_file.save returned _ }
+  claim if book_file.save called {
+    app.bookkeeping.has_file_failed == not book_file.save returned _
+  }
 
-  if not app.is_save_due or app.attempt.phase is :dancing { return }
-  found = book_file.save(app.book) catch _ { return app.note_file_failure() }
+  if not app.bookkeeping.is_save_due or app.attempt.phase is :dancing { return }
+  found = book_file.save(app.bookkeeping.book) catch _ { return app.note_file_failure() }
   app.note_save(found)
 }
 
@@ -99,7 +101,7 @@ fn run_on_screen(edit app: App) -> ui.Ending {
 
           // This is part of the event in which the tune ended. So it comes before the next key can
           // start a dance, and before the library quits or suspends.
-          if app.is_save_due and save_with_signals_held(edit app) is some(signal) {
+          if app.bookkeeping.is_save_due and save_with_signals_held(edit app) is some(signal) {
             Signals.exit_with_signal(signal)
             ui.quit()
           }

@@ -49,7 +49,7 @@ pub fn draw_welcome(edit frame: Frame, app: App) {
 
   for offset, line in lines { put_centered(edit frame, first_row + 1 + offset, line) }
 
-  best = app.book.best(level) else return
+  best = app.bookkeeping.book.best(level) else return
   var phrases: List<(Text, Style)> = [best_phrase(best)]
   if ribbon_for(level, best) is some(ribbon) { phrases.push(ribbon_phrase(ribbon)) }
   put_phrases(edit frame, first_row + 4, phrases)
@@ -73,7 +73,7 @@ pub fn draw_result(edit frame: Frame, app: App) {
 // How the dance that has just ended measures up to the door's best and to the ribbons.
 fn standing(app: App) -> List<(Text, Style)> {
   (level, score) = (app.level, app.attempt.dance.score())
-  best = app.book.best(level) else panic("a finished door is in the book")
+  best = app.bookkeeping.book.best(level) else panic("a finished door is in the book")
   var phrases = List<(Text, Style)>()
   phrases.push(if app.is_new_best() { ("New best!", cheer) } else { best_phrase(best) })
   if ribbon_for(level, score) is some(ribbon) { phrases.push(ribbon_phrase(ribbon)) }

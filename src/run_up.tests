@@ -27,7 +27,7 @@ fn expect_three_perfect(edit game: Game) {
     "timing 300 × 6 mugs = 1,800",
     "3 perfect, 0 good, 0 ragged, 64 missed, 0 stray",
   )
-  expect game.app.book.bests == [1800]
+  expect game.app.bookkeeping.book.bests == [1800]
 }
 
 // Carries on from a pause at 3.9 s, watches the run-up, hits the third beat and lets the tune end.

@@ -123,13 +123,13 @@ fn draw_stage(edit frame: Frame, app: App) {
   if app.selection is some(selected) {
     frame.put(1, 0, "The Harvest Book", Style { bold: true })
     draw_bunting(edit frame, faded: 0)
-    book_view.draw(edit frame, app.book, selected)
+    book_view.draw(edit frame, app.bookkeeping.book, selected)
   } else {
     draw_barn(edit frame, app)
   }
 
   // This hangs from the bunting.
-  if app.has_file_failed and app.attempt.phase is :ready | :finished {
+  if app.bookkeeping.has_file_failed and app.attempt.phase is :ready | :finished {
     alarm = Style { color: :red, bold: true, reverse: true }
     notice_view.put_centered(edit frame, 1, " Scores aren't being saved ", alarm)
   }

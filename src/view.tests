@@ -341,7 +341,7 @@ test "Q, Ctrl-C or Ctrl-Z counts a tune that has ended since the last frame, and
   game.session.advance(wait)
   game.session.send_keys(each("q", "Q", "\x03", "\x1a"))
   _ = game.screen()
-  expect game.app.book.best(game.app.level) == best
+  expect game.app.bookkeeping.book.best(game.app.level) == best
 }
 
 test "B opens the book from the welcome or the result, and goes back to it just as it was" {
