@@ -7,6 +7,7 @@ import ./book { Book, Score, loses_nothing }
 import ./bookkeeping { Bookkeeping, after_file_failure, after_record, after_save }
 import ./command { Command }
 import ./level { Level }
+import ./selection { selection_after }
 
 pub type App {
   pub readonly bookkeeping: Bookkeeping,
@@ -41,8 +42,7 @@ pub type App {
 
 // The game starts at the welcome of the furthest open door.
 pub fn App.new(book: Book = Book {}) -> App {
-  claim result.bookkeeping.book == book and result.level.number == book.bests.size + 1
-  claim result.attempt == Attempt.new(result.level) and result.selection is none
+  claim result.bookkeeping == Bookkeeping.new(book) and result.is_at_welcome_of(book.bests.size + 1)
 
   level = book.furthest_open()
   App { bookkeeping: Bookkeeping.new(book), level, attempt: Attempt.new(level) }
@@ -97,29 +97,15 @@ pub fn App.suspend(edit self, clock: Duration) {
 // A command is judged at its own time, and not at that of the last frame.
 pub fn App.apply(edit self, command: Command, clock: Duration) {
   spec before = ticked(old self, clock)
-  spec new_door = before.door_asked_for(command)
+  claim self
+    == if before.selection is some(selected) {
+      applied_in_book(before, command, selected)
+    } else {
+      applied_in_barn(before, command)
+    }
 
   // No command changes the book, or keeps a tune that has just ended out of it.
   claim @bookkeeping == before.bookkeeping
-
-  // A door that's asked for begins afresh. Any other command goes to the attempt, unless the book
-  // is open.
-  claim if new_door is some(level) {
-    @level == level and @attempt == Attempt.new(level)
-  } else if before.selection is none {
-    @level == before.level and @attempt == after_command(before.attempt, command)
-  } else {
-    @level == before.level and @attempt == before.attempt
-  }
-
-  // The book opens on the door that's out, and the selection stops at the ends of the list.
-  claim @selection?.number == match (command, before.selection?.number) {
-    (:open_or_close_book, none) if before.attempt.phase is :ready | :finished => some(@level.number)
-    (:open_or_close_book | :bring_door, _) | (_, none) => none
-    (:shift(:up), some(number)) => some(max(number - 1, 1))
-    (:shift(:down), some(number)) => some(min(number + 1, @bookkeeping.book.bests.size + 1))
-    (_, some(number)) => some(number)
-  }
 
   // **There's always a looser door** once the tune has ended, on any door and with any result.
   claim if command is :bring_door
@@ -134,7 +120,37 @@ pub fn App.apply(edit self, command: Command, clock: Duration) {
   }
 
   @tick(clock)
-  if @selection is some(selected) { return @apply_in_book(command, selected) }
+  if @selection is some(selected) {
+    @apply_in_book(command, selected)
+  } else {
+    @apply_in_barn(command)
+  }
+}
+
+// While the book is open, nothing changes behind it until a door is picked.
+fn App.apply_in_book(edit self, command: Command, selected: Level) {
+  proved require @selection == selected
+  claim if command is :bring_door {
+    @is_at_welcome_of(selected.number)
+  } else {
+    self == App { ..old self, selection: selection_after(command, selected, @bookkeeping.book) }
+  }
+
+  if command is :bring_door { return @bring_out(selected) }
+  @selection = selection_after(command, selected, @bookkeeping.book)
+}
+
+// While it's closed, a command can bring out a door or open the book. Any other is for the attempt.
+fn App.apply_in_barn(edit self, command: Command) {
+  proved require @selection is none
+  spec before = old self
+  claim match (command, before.attempt.phase) {
+    (:retry, _) if before.attempt.can_start_again() => @is_at_welcome_of(before.level.number)
+    (:bring_door, :finished) => @is_at_welcome_of(before.level.number + 1)
+    (:open_or_close_book, :ready | :finished) => self == App { ..before, selection: before.level }
+    else => self == App { ..before, attempt: after_command(before.attempt, command) }
+  }
+
   match (command, @attempt.phase) {
     (:retry, _) if @attempt.can_start_again() => @bring_out(@level)
     (:bring_door, :finished) => @bring_out(@level.next())
@@ -143,32 +159,9 @@ pub fn App.apply(edit self, command: Command, clock: Duration) {
   }
 }
 
-fn App.apply_in_book(edit self, command: Command, selected: Level) {
-  proved require @selection == selected
-
-  match command {
-    :shift(:up) => if selected.number > 1 { @selection = Level { number: selected.number - 1 } }
-    :shift(:down) => if selected != @bookkeeping.book.furthest_open() {
-      @selection = selected.next()
-    }
-    :bring_door => @bring_out(selected)
-    :open_or_close_book => @selection = none
-    :press(_) | :start_or_pause | :retry => {}
-  }
-}
-
-// The door that a command brings out, if any: the one that's picked in the book, the next one at a
-// result, or the same one for a retry.
-spec fn App.door_asked_for(self, command: Command) -> Level? {
-  if @selection is some(selected) {
-    return if command is :bring_door { selected } else { none }
-  }
-
-  if command is :bring_door and @attempt.phase is :finished {
-    return Level { number: @level.number + 1 }
-  }
-
-  if command is :retry and @attempt.can_start_again() { @level } else { none }
+// Whether this door is out, with a fresh attempt and the book closed.
+spec fn App.is_at_welcome_of(self, number: Int) -> Bool {
+  @level.number == number and @attempt == Attempt.new(@level) and @selection is none
 }
 
 // Everything begins afresh but the book, and how its saving stands.
@@ -183,8 +176,22 @@ fn App.bring_out(edit self, level: Level) {
   }
 }
 
-// A claim can't call a method that edits, so this makes the call on a copy.
+// A claim can't call a method that edits, so these make one call on a copy.
 fn ticked(take app: App, clock: Duration) -> App {
   app.tick(clock)
+  app
+}
+
+fn applied_in_book(take app: App, command: Command, selected: Level) -> App {
+  proved require app.selection == selected
+
+  app.apply_in_book(command, selected)
+  app
+}
+
+fn applied_in_barn(take app: App, command: Command) -> App {
+  proved require app.selection is none
+
+  app.apply_in_barn(command)
   app
 }
