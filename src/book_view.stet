@@ -1,9 +1,10 @@
 // Draws the harvest book, which takes the place of the door while it's open.
 import extra/tui { Color, Frame, Style }
 import ./book { Book }
+import ./lettering { heading }
 import ./level { Level }
-import ./notice_view { heading, ribbon_phrase }
 import ./ribbon { ribbon_for }
+import ./score_phrases { ribbon_phrase }
 
 const top_row = 2
 const first_door_row = 5

@@ -48,22 +48,24 @@ pub fn draw(edit frame: Frame, dance: Dance) {
   }
 }
 
-// Where something that's due at `at` is now, or none if that's outside the lane.
+// Where something that's due at `at` is drawn, or none if that's outside the lane.
 fn column_for(at: Duration, lane_time: Duration) -> Int? {
   column = mark_column + ((at - lane_time).ms() + ms_per_column / 2).floor_div(ms_per_column)
   if first_column < column < end_column - 1 { column } else { none }
 }
 
 fn draw_rails(edit frame: Frame, dance: Dance) {
-  faint = Style { dim: true }
+  rail_style = Style { dim: true }
   rail = "─".repeat(end_column - first_column)
-  for row in [top_row, bottom_row] { frame.put(first_column, row, rail, faint) }
+  for row in [top_row, bottom_row] { frame.put(first_column, row, rail, rail_style) }
 
   // Bar lines are counted back from the end, so that they run through the lead-in too.
   var bar_start = dance.tune.length
   while bar_start >= 0s {
     if column_for(bar_start, dance.lane_time()) is some(column) {
-      for offset, line in ["┬", "│", "│", "┴"] { frame.put(column, top_row + offset, line, faint) }
+      for offset, line in ["┬", "│", "│", "┴"] {
+        frame.put(column, top_row + offset, line, rail_style)
+      }
     }
 
     bar_start -= dance.tune.bar_length

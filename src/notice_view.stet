@@ -1,41 +1,14 @@
 // Draws the notices that take the lane's place before and after a dance.
-import extra/tui { Color, Frame, Style }
+import extra/tui { Frame, Style }
 import ./app { App }
 import ./dance { Dance }
-import ./ribbon { Ribbon, next_ribbon, ribbon_for }
+import ./lettering { heading, put_centered, put_phrases }
+import ./ribbon { next_ribbon, ribbon_for }
+import ./score_phrases { best_phrase, ribbon_phrase, tally }
 import ./scorecard { Grade }
 
 const first_row = 2
-
-pub const heading = Style { color: :yellow, bold: true }
 const cheer = Style { color: :green, bold: true }
-
-pub fn put_centered(edit frame: Frame, row: Int, text: Str, style: Style = Style {}) {
-  frame.put((frame.columns - text.char_count()) / 2, row, text, style)
-}
-
-// Centers the phrases on one row, with a gap between them.
-fn put_phrases(edit frame: Frame, row: Int, phrases: [(Text, Style)]) {
-  gap = 3
-  width = phrases.sum(((text, _)) => text.char_count() + gap) - gap
-  var column = (frame.columns - width) / 2
-  for (text, style) in phrases {
-    frame.put(column, row, text, style)
-    column += text.char_count() + gap
-  }
-}
-
-table color_of(ribbon: Ribbon) -> Color {
-  :yellow => :numbered(220)
-  :red    => :numbered(203)
-  :blue   => :numbered(75)
-}
-
-pub fn ribbon_phrase(ribbon: Ribbon) -> (Text, Style) {
-  ("{ribbon.name} ribbon", Style { color: color_of(ribbon), bold: true })
-}
-
-fn best_phrase(best: Int) -> (Text, Style) { ("Best {best.with_commas()}", Style { bold: true }) }
 
 pub fn draw_welcome(edit frame: Frame, app: App) {
   level = app.level
@@ -61,7 +34,7 @@ pub fn draw_result(edit frame: Frame, app: App) {
   sum = "{tally(dance)} = {dance.score().with_commas()}"
   put_centered(edit frame, first_row + 1, sum, heading)
   put_centered(edit frame, first_row + 2, breakdown(dance), Style { dim: true })
-  put_phrases(edit frame, first_row + 3, standing(app))
+  put_phrases(edit frame, first_row + 3, best_and_ribbons(app))
   next = app.level.next()
   put_centered(
     edit frame,
@@ -71,7 +44,7 @@ pub fn draw_result(edit frame: Frame, app: App) {
 }
 
 // How the dance that has just ended measures up to the door's best and to the ribbons.
-fn standing(app: App) -> List<(Text, Style)> {
+fn best_and_ribbons(app: App) -> List<(Text, Style)> {
   (level, score) = (app.level, app.attempt.dance.score())
   best = app.bookkeeping.book.best(level) else panic("a finished door is in the book")
   var phrases = List<(Text, Style)>()
@@ -82,11 +55,6 @@ fn standing(app: App) -> List<(Text, Style)> {
   }
 
   phrases
-}
-
-pub fn tally(dance: Dance) -> Text {
-  mugs = dance.mugs.standing_count().with_noun("mug", "mugs")
-  "timing {dance.card.timing_score.with_commas()} × {mugs}"
 }
 
 table remark(mugs_standing: Int) -> Str {

@@ -7,7 +7,9 @@ import ./book_view
 import ./command { Command }
 import ./door_view
 import ./lane_view
+import ./lettering { put_centered }
 import ./notice_view
+import ./score_phrases { tally }
 
 const frame_period = 20ms
 const stage_columns = 80
@@ -62,15 +64,21 @@ fn handle_keys(edit app: App, has_room: Bool) {
     // A key that moves the tune along passes on the clock's reading unchanged, as a frame does.
     claim before App.tick(_, clock) { last ui.elapsed returned clock }
 
-    // A tune that has ended since the last frame still counts if the player quits.
-    if event is :key(:char('q' | 'Q'), :plain) | :key(:char('c'), :ctrl) { app.tick(ui.elapsed()) }
+    match event {
+      // A tune that has ended since the last frame still counts if the player quits.
+      :key(:char('q' | 'Q'), :plain) => {
+        app.tick(ui.elapsed())
+        ui.quit()
+      }
+      :key(:char('c'), :ctrl) => app.tick(ui.elapsed())
+      :key(:char('z'), :ctrl) => app.suspend(ui.elapsed())
+      :key(key, :plain) if has_room and command_for(key) is some(command) =>
+        app.apply(command, ui.elapsed())
+      else => {}
+    }
 
-    // Ctrl-Z and Ctrl-C are passed on too, since the library does the suspending and the stopping.
-    if event is :key(:char('z'), :ctrl) { app.suspend(ui.elapsed()) }
-    :key(key, :plain) = event else return false
-    if key is :char('q' | 'Q') { ui.quit() }
-    if has_room and command_for(key) is some(command) { app.apply(command, ui.elapsed()) }
-    true
+    // Ctrl-C and Ctrl-Z are passed on, since the library does the stopping and the suspending.
+    event is :key(_, :plain)
   })
 }
 
@@ -131,7 +139,7 @@ fn draw_stage(edit frame: Frame, app: App) {
   // This hangs from the bunting.
   if app.bookkeeping.has_file_failed and app.attempt.phase is :ready | :finished {
     alarm = Style { color: :red, bold: true, reverse: true }
-    notice_view.put_centered(edit frame, 1, " Scores aren't being saved ", alarm)
+    put_centered(edit frame, 1, " Scores aren't being saved ", alarm)
   }
 
   help = if app.selection is none { key_help(app.attempt.phase) } else { book_help }
@@ -139,36 +147,31 @@ fn draw_stage(edit frame: Frame, app: App) {
 }
 
 fn draw_barn(edit frame: Frame, app: App) {
+  dance = app.attempt.dance
   draw_header(edit frame, app)
 
   // The flags lose their color from left to right as the tune goes by.
-  draw_bunting(
-    edit frame,
-    faded: app.attempt.dance.furthest.micros() * flag_count
-      / app.attempt.dance.tune.length.micros(),
-  )
+  draw_bunting(edit frame, faded: dance.furthest.micros() * flag_count / dance.tune.length.micros())
   match app.attempt.phase {
     :ready => notice_view.draw_welcome(edit frame, app)
     :dancing => {
-      lane_view.draw(edit frame, app.attempt.dance)
-      if app.attempt.dance.is_in_run_up() {
-        notice_view.put_centered(edit frame, 2, " Get ready ", banner)
-      }
+      lane_view.draw(edit frame, dance)
+      if dance.is_in_run_up() { put_centered(edit frame, 2, " Get ready ", banner) }
     }
     :paused => {
-      lane_view.draw(edit frame, app.attempt.dance)
-      notice_view.put_centered(edit frame, 2, " Paused ", banner)
+      lane_view.draw(edit frame, dance)
+      put_centered(edit frame, 2, " Paused ", banner)
     }
     :finished => notice_view.draw_result(edit frame, app)
   }
 
-  door_view.draw(edit frame, app.attempt.dance)
+  door_view.draw(edit frame, dance)
 }
 
 fn draw_header(edit frame: Frame, app: App) {
   frame.put(1, 0, "Door {app.level.number}: {app.level.name()}", Style { bold: true })
-  tally = notice_view.tally(app.attempt.dance)
-  frame.put(stage_columns - 1 - tally.char_count(), 0, tally, Style { bold: true })
+  score = tally(app.attempt.dance)
+  frame.put(stage_columns - 1 - score.char_count(), 0, score, Style { bold: true })
 }
 
 fn draw_bunting(edit frame: Frame, faded: Int) {
