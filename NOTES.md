@@ -42,26 +42,33 @@
 - A window that's too small pauses the dance at the next frame, which is within 20 ms. No key but Q,
   Ctrl-C and Ctrl-Z does anything until there's room again.
 - Time spent suspended by Ctrl-Z doesn't count, even toward the quarter of a second after a hold-up.
-- A run-up is over the moment the lane is back at the furthest point. A faint beat that can't be tapped
-  any more then looks as it did before the pause.
-- A beat that's claimed in a run-up vanishes, and isn't faint until the next one.
+- A run-up never goes back past the start of the tune, and it's over the moment the lane is back at the
+  furthest point. Starting a door has none.
+- A tap lights the mark. A faint beat stays in sight for as long as it can be tapped, and after the run-up
+  it then looks as it did before the pause.
+- A press that's as near to a free beat as to a faint one claims the free one.
+- In a run-up the dancer can shift, and a free beat is graded by the lane, so one that was merely late at the
+  pause can still be perfect. It then vanishes, and isn't faint until the next run-up.
 - A pause in a run-up leaves the lane where it is, with its faint beats, and says "Paused" in place of
-  "Get ready".
+  "Get ready". The next run-up begins afresh.
 - A run-up clears the last step's comment and splash, and "Missed" is never said again of a beat from
   before the pause.
 
 ### The book and its saving
+- The book opens on the door that's out, and its selection stops at the ends of the list. Picking a door
+  begins it afresh, even if it's the one that's out.
 - The next ribbon up is the one above this dance's, and not above that of the door's best.
 - Starting the game only reads the book. So a folder that can't be written gets its warning when the
-  first tune ends.
+  first tune ends. The game touches no file outside its own folder.
 - A book that's empty, cut short, edited by hand or from a newer version counts as damaged.
 - A save begins at the first frame or key after the end of the tune, so Q or Ctrl-C counts the dance even if
   its result hasn't been drawn yet. A signal before that leaves no trace, and nor does quitting after a
   hold-up that covered the end of the tune, since that still pauses it.
 - The screen waits while the book is saved, and keys that are typed meanwhile are taken afterward. After a
   signal they're dropped, even Q.
-- A save that works also brings in what the saved book had, from another game or from before it became
-  unreadable. "New best!" has to beat that too.
+- A save waits less than two seconds for another game. If it fails, each tune that's finished tries again to
+  save all of that run's bests. If it works, it also brings in what the saved book had, from another game or
+  from before it became unreadable, and "New best!" has to beat that too.
 - After SIGHUP, SIGTERM, SIGINT or a closed terminal, a save that has begun waits for the disk without a
   limit, as it does after Q. The game then ends by that signal, even if the save failed. SIGQUIT and SIGKILL
   don't wait, and leave the old book or the new one.

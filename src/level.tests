@@ -113,7 +113,7 @@ test "drumming every 130 to 300 ms on any one plank scores less than a third of 
 }
 
 // In the first tunes most beats fall on every second slot, so that pace makes few strays. That
-// counts as dancing, so these are just the figures that README.md quotes, and not limits.
+// counts as dancing, so these are only measurements, and not limits. README.md quotes the first.
 test "drumming on every second slot scores up to 51% on the first door, and less on the others" {
   (number, period, best) = each(
     (1, 600ms, 51),

@@ -70,3 +70,16 @@ test "a result with no mug left says so, and still counts the beats and the stra
     "1 perfect, 0 good, 0 ragged, 76 missed, 18 stray",
   ]
 }
+
+test "README.md's first dance has the result that it shows" {
+  var game = Game()
+  game.play(" ", 3s)
+  game.play("d", 46s)
+  expect game.screen().lines()[2..7].map(line => line.trim()) == [
+    "Not a drop spilled!",
+    "timing 100 × 6 mugs = 600",
+    "1 perfect, 0 good, 0 ragged, 66 missed, 0 stray",
+    "New best!   yellow needs 28,140",
+    "Door 2 is looser. Will you try The Stable Door?",
+  ]
+}
