@@ -1,5 +1,4 @@
-// How the program starts and ends: its exit codes, the terminal that it leaves, and one whole
-// dance.
+// How the program starts and ends, with its exit codes and one whole dance.
 import ./level { Level }
 import ./test_helpers/fake_terminal { last_screen }
 

@@ -1,6 +1,5 @@
-// A test under `with fake_terminal` calls the real main itself, on these fakes. Unlike the
-// simulated machine, they let it look at the terminal's modes and wrap a port. Time is simulated
-// too.
+// A test under `with fake_terminal` calls the real main itself, on these fakes and in simulated
+// time. Unlike the simulated machine, they let it look at the terminal's modes and wrap a port.
 import sockets { FakeSignals }
 import system { FakeDisk, FakeEnv, FakeLog, FakeStdin, FakeStdout }
 import unix { FakeProcess, FakeTerminal, Process }
